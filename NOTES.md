@@ -1,0 +1,19 @@
+# Notes
+
+## Open questions about the spec
+- **Can a mask name one item of an array?** The spec only speaks of keys and wildcards. A wildcard
+  matches every item, but trimming an array by position, as in `friends.0`, is refused. Dropping an
+  item renumbers the rest, so a kept leaf could land on a path that isn't selected, and a cached
+  answer could give the wrong friend.
+- **Does a wildcard span several levels?** It's taken to match exactly one key.
+
+## Rules that must always hold
+1. Joining, intersecting, subtracting or complementing masks selects exactly the paths that the same
+   operation on sets would. Moving a mask under a prefix moves its paths, and adds none.
+2. Masks that select the same paths are equal values, so complementing twice returns the original.
+3. I'm told that an earlier request covers a new one only if it does. Otherwise I get a concrete
+   path that the new one selects and the earlier one doesn't.
+4. Trimming never keeps an unselected leaf, and never makes one up.
+5. Trimming never loses a selected leaf.
+6. A mask's text means what it says, and a mask that's printed reads back as the same mask.
+7. No text from a client can crash my service, or make a mask that fills its memory.
