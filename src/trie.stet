@@ -1,0 +1,152 @@
+// A set of paths, stored as a trie in which each node has one more child, for all the keys that it
+// doesn't name. The claims on Branch leave just one way to store each set, so `==` compares sets.
+
+// One level of a pattern, which matches either one key or any key.
+pub type Step = key(Text) | wildcard
+
+// A :whole node has every path or none. Branches are shared, so copying a node is cheap.
+pub type Node = whole(Bool) | split(Frozen<Branch>)
+
+pub data Entry { key: Text, node: Node }
+
+pub type Branch { has_root: Bool, named: List<Entry>, others: Node }
+  claim is_in_order(@named)
+  // A key is only named if it's treated differently from the rest.
+  claim every entry in @named { entry.node != @others }
+  // A set that has every path or none is never a branch.
+  claim not @named.is_empty() or @others != :whole(@has_root)
+
+pub Branch is Equal
+
+// Whether the set has the empty path.
+pub fn Node.has_root(self) -> Bool {
+  match self {
+    :whole(is_full) => is_full
+    :split(branch) => branch.has_root
+  }
+}
+
+// The children of the keys that are treated differently from the rest, in order of key.
+pub fn Node.named(self) -> [Entry] {
+  match self {
+    :whole(_) => []
+    :split(branch) => branch.named
+  }
+}
+
+// The child of each key that isn't named.
+pub fn Node.others(self) -> read Node {
+  match self {
+    :whole(_) => self
+    :split(branch) => branch.others
+  }
+}
+
+// What follows `key` in the paths that start with it.
+pub fn Node.child(self, key: Str) -> read Node {
+  from self
+  claim result == lookup(@named(), @others(), key)
+
+  named = @named()
+  at = named.partition_point(entry => entry.key < key)
+  if at < named.size and named[at].key == key { named[at].node } else { @others() }
+}
+
+pub fn Node.has(self, path: [Text]) -> Bool {
+  claim result == @holds(route_of(path))
+
+  var node: read Node = self
+  for at, key in path {
+    invariant node.holds(route_of(path[at..])) == @holds(route_of(path))
+
+    node = node.child(key)
+  }
+
+  node.has_root()
+}
+
+// Builds a node from its parts, and leaves out whatever is redundant.
+pub fn branch(has_root: Bool, take named: List<Entry>, take others: Node) -> Node {
+  proved require is_in_order(named)
+  claim result.has_root() == has_root and result.others() == old others
+  claim every key: Text {
+    result.after(:key(key)) == lookup(old named, old others, key)
+  }
+
+  named.retain(entry => entry.node != others)
+  if named.is_empty() and others == :whole(has_root) { return others }
+  :split(Frozen.of(Branch { has_root, named, others }))
+}
+
+// Puts everything that `prefix` matches in front of each path.
+pub fn Node.under(self, prefix: [Step]) -> Node {
+  claim every route: Route {
+    result.holds(route) == (strip(route, prefix) is some(rest) and @holds(rest))
+  }
+
+  var node = copy self
+  for at, step in reverse prefix {
+    invariant every route: Route {
+      node.holds(route) == (strip(route, prefix[at..]) is some(rest) and @holds(rest))
+    }
+
+    node = node.under_step(step)
+  }
+
+  node
+}
+
+fn Node.under_step(self, step: Step) -> Node {
+  claim not result.has_root()
+  claim every next: Step {
+    result.after(next) == if step is :wildcard or step == next { self } else { :whole(false) }
+  }
+
+  match step {
+    :key(key) => branch(false, [Entry { key, node: self }], :whole(false))
+    :wildcard => branch(false, [], self)
+  }
+}
+
+// The rest is only for proofs.
+
+// A path, in which :wildcard stands for a key that no node names.
+pub type Route = end | through(Step, Route)
+
+pub spec fn route_of(path: [Text]) -> Route {
+  if path.is_empty() { :end } else { :through(:key(path[0]), route_of(path[1..])) }
+}
+
+// What a node means.
+pub spec fn Node.holds(self, route: Route) -> Bool {
+  claim if self is :whole(is_full) { result == is_full }
+
+  match route {
+    :end => @has_root()
+    :through(step, rest) => @after(step).holds(rest)
+  }
+}
+
+pub spec fn Node.after(self, step: Step) -> Node {
+  match step {
+    :key(key) => lookup(@named(), @others(), key)
+    :wildcard => @others()
+  }
+}
+
+pub spec fn lookup(named: [Entry], others: Node, key: Str) -> Node {
+  if named.find_where(entry => entry.key == key) is some(at) { named[at].node } else { others }
+}
+
+pub spec fn is_in_order(named: [Entry]) -> Bool {
+  every j in 0..named.size {
+    every i in 0..j { named[i].key < named[j].key }
+  }
+}
+
+// What's left of a route after its start, if that matches `prefix`.
+pub spec fn strip(route: Route, prefix: [Step]) -> Route? {
+  if prefix.is_empty() { return route }
+  :through(step, rest) = route else return none
+  if prefix[0] is :wildcard or prefix[0] == step { strip(rest, prefix[1..]) } else { none }
+}
