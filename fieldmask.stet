@@ -41,6 +41,39 @@ pub fn Mask.selects(self, path: [Text]) -> Bool {
   @root.has(path)
 }
 
+pub fn Mask.is_empty(self) -> Bool { self == Mask.nothing() }
+
+pub fn Mask.union(self, other: Mask) -> Mask {
+  claim every path: List<Text> {
+    result.selects(path) == (@selects(path) or other.selects(path))
+  }
+
+  Mask { root: trie.combine(:union, @root, other.root) }
+}
+
+pub fn Mask.intersection(self, other: Mask) -> Mask {
+  claim every path: List<Text> {
+    result.selects(path) == (@selects(path) and other.selects(path))
+  }
+
+  Mask { root: trie.combine(:intersection, @root, other.root) }
+}
+
+// Selects what this mask does, apart from what `other` does.
+pub fn Mask.difference(self, other: Mask) -> Mask {
+  claim every path: List<Text> {
+    result.selects(path) == (@selects(path) and not other.selects(path))
+  }
+
+  Mask { root: trie.combine(:difference, @root, other.root) }
+}
+
+pub fn Mask.complement(self) -> Mask {
+  claim every path: List<Text> { result.selects(path) == not @selects(path) }
+
+  Mask.everything().difference(self)
+}
+
 // Moves the mask under a prefix, so that `name` under `friends.*` is `friends.*.name`.
 pub fn Mask.under(self, prefix: [Step]) -> Mask {
   claim every path: List<Text> {

@@ -108,6 +108,84 @@ fn Node.under_step(self, step: Step) -> Node {
   }
 }
 
+pub type Operation = union | intersection | difference
+
+// Whether a path is in the result, given whether it's in each operand.
+pub fn Operation.keeps(self, in_left: Bool, in_right: Bool) -> Bool {
+  match self {
+    :union => in_left or in_right
+    :intersection => in_left and in_right
+    :difference => in_left and not in_right
+  }
+}
+
+pub fn combine(operation: Operation, left: Node, right: Node) -> Node {
+  claim every route: Route {
+    result.holds(route) == operation.keeps(left.holds(route), right.holds(route))
+  }
+
+  claim terminates
+  decreases left.size() + right.size()
+
+  if shortcut(operation, left, right) is some(node) { return node }
+
+  // allow(deep-input): It goes no deeper than the longest pattern in either operand.
+  others = combine(operation, left.others(), right.others())
+  keys = keys_of_both(left, right)
+  var named = List<Entry>()
+  for at, key in keys {
+    invariant named.size == at and every i in 0..at { named[i].key == keys[i] }
+    invariant every entry in named {
+      every route: Route {
+        entry.node.holds(route) == operation.keeps(
+          left.after(:key(entry.key)).holds(route),
+          right.after(:key(entry.key)).holds(route),
+        )
+      }
+    }
+
+    named.push(Entry { key, node: combine(operation, left.child(key), right.child(key)) })
+  }
+
+  branch(operation.keeps(left.has_root(), right.has_root()), named, others)
+}
+
+// The result of an operation, if it's whole or is one of the operands, which is then shared.
+fn shortcut(operation: Operation, left: Node, right: Node) -> Node? {
+  claim if result is some(node) {
+    every route: Route {
+      node.holds(route) == operation.keeps(left.holds(route), right.holds(route))
+    }
+  }
+
+  match (operation, left, right) {
+    (:union, :whole(true), _) | (:union, _, :whole(false)) => left
+    (:union, :whole(false), _) | (:union, _, :whole(true)) => right
+    (:intersection, :whole(false), _) | (:intersection, _, :whole(true)) => left
+    (:intersection, :whole(true), _) | (:intersection, _, :whole(false)) => right
+    (:difference, :whole(false), _) | (:difference, _, :whole(false)) => left
+    (:difference, _, :whole(true)) => :whole(false)
+    else => none
+  }
+}
+
+// The keys that either node names, each once and in order.
+pub fn keys_of_both(left: Node, right: Node) -> List<Str> {
+  claim every j in 0..result.size {
+    every i in 0..j { result[i] < result[j] }
+  }
+
+  claim every entry in left.named() { result.has(entry.key) }
+  claim every entry in right.named() { result.has(entry.key) }
+
+  var keys = List<Str>()
+  for entry in left.named() { keys.push(entry.key) }
+  for entry in right.named() { keys.push(entry.key) }
+  keys.sort()
+  keys.dedup()
+  keys
+}
+
 // The rest is only for proofs.
 
 // A path, in which :wildcard stands for a key that no node names.
@@ -132,6 +210,14 @@ pub spec fn Node.after(self, step: Step) -> Node {
     :key(key) => lookup(@named(), @others(), key)
     :wildcard => @others()
   }
+}
+
+// The number of branches, which gets smaller on the way down.
+pub spec fn Node.size(self) -> Int {
+  claim result >= 0
+
+  :split(branch) = self else return 0
+  1 + branch.others.size() + branch.named.sum(entry => entry.node.size())
 }
 
 pub spec fn lookup(named: [Entry], others: Node, key: Str) -> Node {

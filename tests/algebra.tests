@@ -1,0 +1,33 @@
+import fieldmask { Mask }
+import ./model { Formula, Pattern, all_paths, matches, steps }
+
+test "a mask selects what its formula does" (formula: Formula) {
+  mask = formula.mask()
+  for path in all_paths() { expect mask.selects(path) == formula.selects(path) }
+  expect mask.is_empty() == not all_paths().any(path => formula.selects(path))
+}
+
+test "masks are equal exactly when they select the same paths" (x: Formula, y: Formula) {
+  expect (x.mask() == y.mask()) == all_paths().all(path => x.selects(path) == y.selects(path))
+}
+
+test "a mask that's built another way is the same value and key" (x: Formula, y: Formula) {
+  mask = x.mask()
+  rebuilt = mask.difference(y.mask()).union(y.mask().intersection(mask))
+  expect rebuilt == mask and Set.of([mask, rebuilt]).size == 1
+  expect mask.complement().complement() == mask
+}
+
+test "moving a mask under a prefix moves its paths" (formula: Formula, prefix: Pattern) {
+  moved = formula.mask().under(steps(prefix))
+  for path in all_paths() {
+    expect moved.selects(path) == (matches(prefix, path) and formula.selects(path[prefix.size..]))
+  }
+}
+
+test "an exception leaves the rest of a profile selected" {
+  wanted = Mask.of([:key("profile")]).difference(Mask.of([:key("profile"), :key("photos")]))
+  expect wanted.selects(["profile"]) and wanted.selects(["profile", "name"])
+  expect not wanted.selects(["profile", "photos"])
+    and not wanted.selects(["profile", "photos", "0"])
+}
