@@ -41,7 +41,11 @@ pub fn Mask.selects(self, path: [Text]) -> Bool {
   @root.has(path)
 }
 
-pub fn Mask.is_empty(self) -> Bool { self == Mask.nothing() }
+pub fn Mask.is_empty(self) -> Bool {
+  claim result == every path: List<Text> { not @selects(path) }
+
+  Mask.nothing().covers(self)
+}
 
 pub fn Mask.union(self, other: Mask) -> Mask {
   claim every path: List<Text> {
@@ -83,6 +87,27 @@ pub fn Mask.under(self, prefix: [Step]) -> Mask {
   }
 
   Mask { root: @root.under(prefix) }
+}
+
+pub type Coverage = covered | misses(List<Text>)
+
+// Says whether this mask selects all that `wanted` does, and if it doesn't, gives a path that it
+// misses. Where any key would do, that path has the lowest number that neither mask names there.
+pub fn Mask.coverage(self, wanted: Mask) -> Coverage {
+  claim match result {
+    :covered => every path: List<Text> { @selects(path) or not wanted.selects(path) }
+    :misses(path) => wanted.selects(path) and not @selects(path)
+  }
+
+  claim terminates
+
+  if trie.find_missed(@root, wanted.root) is some(path) { :misses(path) } else { :covered }
+}
+
+pub fn Mask.covers(self, wanted: Mask) -> Bool {
+  claim result == every path: List<Text> { @selects(path) or not wanted.selects(path) }
+
+  @coverage(wanted) is :covered
 }
 
 // Whether `pattern` matches the first keys of `path`.

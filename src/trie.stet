@@ -47,9 +47,17 @@ pub fn Node.child(self, key: Str) -> read Node {
   from self
   claim result == lookup(@named(), @others(), key)
 
+  if @find(key) is some(at) { @named()[at].node } else { @others() }
+}
+
+pub fn Node.names(self, key: Str) -> Bool { @find(key) is not none }
+
+fn Node.find(self, key: Str) -> Int? {
+  claim result == @named().find_where(entry => entry.key == key)
+
   named = @named()
   at = named.partition_point(entry => entry.key < key)
-  if at < named.size and named[at].key == key { named[at].node } else { @others() }
+  if at < named.size and named[at].key == key { at } else { none }
 }
 
 pub fn Node.has(self, path: [Text]) -> Bool {
@@ -184,6 +192,49 @@ pub fn keys_of_both(left: Node, right: Node) -> List<Str> {
   keys.sort()
   keys.dedup()
   keys
+}
+
+// Returns a path that `wanted` has and `held` doesn't, if there is one.
+pub fn find_missed(held: Node, wanted: Node) -> List<Text>? {
+  claim if result is some(path) {
+    wanted.holds(route_of(path)) and not held.holds(route_of(path))
+  } else {
+    every route: Route { held.holds(route) or not wanted.holds(route) }
+  }
+
+  claim terminates
+  decreases held.size() + wanted.size()
+
+  if held is :whole(true) or wanted is :whole(false) { return none }
+  if wanted.has_root() and not held.has_root() { return some([]) }
+
+  keys = keys_of_both(held, wanted)
+  for key in keys {
+    // allow(deep-input): It goes no deeper than the longest pattern in either node.
+    if find_missed(held.child(key), wanted.child(key)) is some(rest) { return prepend(key, rest) }
+  }
+
+  rest = try find_missed(held.others(), wanted.others())
+  prepend(unnamed_key(held, wanted), rest)
+}
+
+fn prepend(take key: Text, take path: List<Text>) -> List<Text> {
+  claim route_of(result) == :through(:key(old key), route_of(old path))
+
+  path.insert(0, key)
+  path
+}
+
+// A key that only a wildcard matches. It's a number, which suits an array as well as an object.
+fn unnamed_key(left: Node, right: Node) -> Text {
+  claim left.after(:key(result)) == left.others() and right.after(:key(result)) == right.others()
+
+  for number in 0..=left.named().size + right.named().size {
+    key = "{number}"
+    if not left.names(key) and not right.names(key) { return key }
+  }
+
+  panic("there are more numbers to try than named keys")
 }
 
 // The rest is only for proofs.
