@@ -4,6 +4,8 @@
 
 pub module
 
+part src/laws
+
 import ./src/trie { Node, Route, route_of }
 
 // One level of a pattern: `:key("name")` matches that key, and `:wildcard` matches any one key.
