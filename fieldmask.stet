@@ -7,6 +7,11 @@ pub module
 part src/laws
 
 import ./src/trie { Node, Route, route_of }
+import ./src/work { Budget }
+
+// Enough for a few thousand ordinary patterns. A unit of work is about one node of a mask, which
+// takes up to a few hundred bytes.
+pub const default_max_work: Size = 100_000
 
 // One level of a pattern: `:key("name")` matches that key, and `:wildcard` matches any one key.
 pub type Step = trie.Step
@@ -110,6 +115,13 @@ pub fn Mask.covers(self, wanted: Mask) -> Bool {
   claim result == every path: List<Text> { @selects(path) or not wanted.selects(path) }
 
   @coverage(wanted) is :covered
+}
+
+// Whether joining, intersecting, subtracting or comparing these masks takes at most `max_work`. At
+// worst it takes the product of their sizes, so ask first if strangers chose both of them.
+pub fn Mask.can_combine(self, other: Mask, max_work: Size = default_max_work) -> Bool {
+  var budget = Budget.new(max_work)
+  budget.pay_to_combine(@root, other.root)
 }
 
 // Whether `pattern` matches the first keys of `path`.

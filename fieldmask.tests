@@ -1,3 +1,5 @@
+import ./tests/model { Formula }
+
 test "a pattern selects what it matches and everything under that, but nothing above it" {
   names = Mask.of([:key("friends"), :wildcard, :key("name")])
   expect names.selects(["friends", "ann", "name"])
@@ -17,4 +19,41 @@ test "a mask moves under a prefix" {
   expect Mask.of([:key("name")]).under(friend) == Mask.of(friend + [:key("name")])
   expect Mask.nothing().under(friend) == Mask.nothing()
   expect Mask.of([]) == Mask.everything()
+}
+
+// Counts a shared node once for each way to reach it.
+fn node_count(node: Node) -> Int {
+  if node is :whole(_) { return 1 }
+  1 + node_count(node.others()) + node.named().sum(entry => node_count(entry.node))
+}
+
+test "the work that's allowed bounds a result's size" (x: Formula, y: Formula, max_work: u8) {
+  (a, b) = (x.mask(), y.mask())
+  if a.can_combine(b, max_work) {
+    for mask in [a.union(b), a.intersection(b), a.difference(b)] {
+      expect node_count(mask.root) <= max_work
+    }
+  } else {
+    expect max_work < node_count(a.root) * node_count(b.root)
+  }
+}
+
+test "small requests that would multiply are noticed as they pile up" {
+  var seen = Mask.nothing(), joined = 0
+  for level in 0..40 {
+    steps = List.filled_by(40, at => if at == level { Step.key("x") } else { Step.wildcard })
+    request = Mask.of(steps + [:key("end{level}")])
+    if not seen.can_combine(request, 2000) { break }
+    seen = seen.union(request)
+    joined += 1
+  }
+
+  expect 0 < joined < 40 and node_count(seen.root) <= 2000
+}
+
+test "a long key counts for more, and so does everything under it" {
+  short = Mask.of([:key("k"), :key("a")])
+  long = Mask.of([:key("k".repeat(640)), :key("a")])
+  expect short.can_combine(short, 5) and not short.can_combine(short, 4)
+  expect long.can_combine(long, 35) and not long.can_combine(long, 34)
 }

@@ -1,0 +1,34 @@
+// Measures what combining two nodes would take, before it's done.
+//
+// Wildcards multiply: joining `x.*.*.end`, `*.x.*.end` and `*.*.x.end` needs a node for each mix of
+// x and other keys. So a few dozen short patterns could otherwise fill memory.
+
+import ./trie { Node }
+
+// A long path counts for more, since its keys are copied, compared and printed.
+const path_bytes_per_unit = 64
+
+pub type Budget { units: Size }
+
+pub fn Budget.new(units: Size) -> Budget { Budget { units } }
+
+// Pays for each place at which the nodes would be compared, and returns false as soon as the budget
+// runs out. Parts that would be shared are paid for too, since `==` and printing still walk them.
+pub fn Budget.pay_to_combine(edit self, left: Node, right: Node) -> Bool {
+  @pay_below(left, right, 0)
+}
+
+fn Budget.pay_below(edit self, left: Node, right: Node, path_bytes: Int) -> Bool {
+  claim terminates
+  decreases left.size() + right.size()
+
+  @units = Size.of(@units - 1 - path_bytes / path_bytes_per_unit) else return false
+  if left is :whole(_) and right is :whole(_) { return true }
+
+  for key in trie.keys_of_both(left, right) {
+    // allow(deep-input): It goes no deeper than the longest pattern in either node.
+    if not @pay_below(left.child(key), right.child(key), path_bytes + key.size + 1) { return false }
+  }
+
+  @pay_below(left.others(), right.others(), path_bytes + 1)
+}
