@@ -6,12 +6,20 @@ pub module
 
 part src/laws
 
+import ./src/rules
+import ./src/syntax
 import ./src/trie { Node, Route, route_of }
 import ./src/work { Budget }
 
 // Enough for a few thousand ordinary patterns. A unit of work is about one node of a mask, which
 // takes up to a few hundred bytes.
 pub const default_max_work: Size = 100_000
+
+// The same as the json module's limit on a document. Operations recurse once for each step, so this
+// is what keeps a stranger's mask from overflowing the stack.
+pub const default_max_depth: Size = 100
+
+pub type ParseError = syntax.ParseError
 
 // One level of a pattern: `:key("name")` matches that key, and `:wildcard` matches any one key.
 pub type Step = trie.Step
@@ -38,6 +46,26 @@ pub fn Mask.of(pattern: [Step]) -> Mask {
   claim every path: List<Text> { result.selects(path) == starts_with(path, pattern) }
 
   Mask.everything().under(pattern)
+}
+
+// Reads patterns with commas between them, such as `profile, -profile.photos, friends.*.name`. Each
+// selects what it matches and everything under that, or after a `-` excepts it, and the last one
+// that matches a path decides. `$` is the whole document, and an empty text selects nothing.
+pub fn Mask.parse(
+  text: Str,
+  max_depth: Size = default_max_depth,
+  max_work: Size = default_max_work,
+) -> Mask fails ParseError {
+  var budget = Budget.new(max_work)
+  root = rules.to_node(syntax.parse_rules(text, max_depth), edit budget)
+  Mask { root: root else fail :too_complex(max_work) }
+}
+
+// Reads one pattern, such as `friends.*`, to use as a prefix. To put outside text in a pattern,
+// don't splice it into this text, but add a `:key` to the result.
+pub fn parse_pattern(text: Str, max_depth: Size = default_max_depth) -> List<Step>
+    fails ParseError {
+  syntax.parse_pattern(text, max_depth)
 }
 
 // Whether this very path is in the set. A mask that selects `profile.name` doesn't select

@@ -1,0 +1,99 @@
+// The text of a mask, such as `profile, -profile.photos, friends.*.name`.
+//
+//     rules   = [pattern {"," ["-"] pattern}]
+//     pattern = "$" | step {"." step}
+//     step    = "*" | bare key | JSON string
+
+must only panic explicitly
+
+import json
+import scan { Scanner }
+
+import ./rules { Rule }
+import ./trie { Step }
+
+// Any other key has to be quoted. Otherwise an exception in another syntax, such as `-photos[0]`,
+// or with a dash that only looks like ours, would be read as an odd key and hide nothing.
+const bare_key_bytes = ascii_set_where(c => c is 'a'..='z' | 'A'..='Z' | '0'..='9' | '_' | '-')
+
+// :malformed has a byte offset, and what should have been there. The others have the limit.
+pub type ParseError = malformed(Size, Text) | too_deep(Size) | too_complex(Size)
+
+ParseError is Shown {
+  fn text(self) -> Text {
+    match self {
+      :malformed(offset, expected) => "expected {expected} at byte {offset}"
+      :too_deep(limit) => "a pattern has more than {limit} steps (max_depth)"
+      :too_complex(limit) => "the mask takes more than {limit} units of work (max_work)"
+    }
+  }
+}
+
+pub fn parse_rules(text: Str, max_depth: Size) -> List<Rule> fails ParseError {
+  claim if succeeds {
+    every rule in result { rule.pattern.size <= max_depth }
+  }
+
+  var input = scan.new(text), parsed = List<Rule>()
+  first = input.skip_to_token() else return parsed
+
+  // This would select nothing, though its author almost certainly means "everything but".
+  if first == '-' {
+    fail expected(input, "a pattern such as $ before the first exception")
+  }
+
+  loop {
+    decreases input.remaining()
+
+    is_exception = input.eat_token("-")
+    parsed.push(Rule { is_exception, pattern: read_pattern(edit input, max_depth) })
+    if input.skip_to_token() is none { return parsed }
+    if not input.eat(",") { fail expected(input, "a comma") }
+  }
+}
+
+pub fn parse_pattern(text: Str, max_depth: Size) -> List<Step> fails ParseError {
+  var input = scan.new(text)
+  pattern = read_pattern(edit input, max_depth)
+  if input.skip_to_token() is not none { fail expected(input, "the end of the pattern") }
+  pattern
+}
+
+fn read_pattern(edit input: Scanner, max_depth: Size) -> List<Step> fails ParseError {
+  claim if succeeds {
+    result.size <= max_depth and input.remaining() <= (old input).remaining()
+  }
+
+  var pattern = List<Step>()
+  if input.eat_token("$") { return pattern }
+  while pattern.size < max_depth {
+    pattern.push(read_step(edit input))
+    if not input.eat(".") { return pattern }
+  }
+
+  fail :too_deep(max_depth)
+}
+
+fn read_step(edit input: Scanner) -> Step fails ParseError {
+  if input.eat("*") { return :wildcard }
+  match input.peek_byte() {
+    some('"') => :key(read_quoted_key(edit input))
+    some(byte) if byte != '-' and bare_key_bytes.has(byte) => :key(input.eat_while(bare_key_bytes))
+    else => fail expected(input, "a key, a quoted key or *")
+  }
+}
+
+fn read_quoted_key(edit input: Scanner) -> Text fails ParseError {
+  start = input.offset()
+  _ = input.eat("\"")
+  while not input.eat("\"") {
+    decreases input.remaining()
+
+    _ = input.eat("\\")
+    if input.next() is none { fail expected(input, "a closing quote") }
+  }
+
+  json.unquote(input.text_since(start)) else fail :malformed(start, "a valid JSON string")
+}
+
+fn expected(input: Scanner, what: Str) -> ParseError { :malformed(input.offset(), what) }

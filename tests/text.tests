@@ -1,0 +1,84 @@
+import fieldmask { Mask, parse_pattern }
+
+test "patterns, exceptions and exceptions to those are read in order" {
+  mask = Mask.parse(` profile, -profile.photos,profile.photos.*.id , "a.b".x-y `)
+  expect mask.selects(["profile", "name"]) and mask.selects(["a.b", "x-y"])
+  expect mask.selects(["profile", "photos", "0", "id"])
+  expect not mask.selects(["profile", "photos", "0", "url"]) and not mask.selects(["a", "b", "x-y"])
+  expect Mask.parse("a.b, -a") == Mask.nothing()
+}
+
+test "$ is everything, and a blank text is nothing" {
+  expect Mask.parse("$") == Mask.everything()
+  expect Mask.parse("$, -password") == Mask.parse("password").complement()
+  expect Mask.parse(each("", " \n")) == Mask.nothing()
+}
+
+test "a quoted key is taken literally" {
+  expect parse_pattern(`"*".*."".a."$"."q\"\\"."\u00e9é"`)
+    == [:key("*"), :wildcard, :key(""), :key("a"), :key("$"), :key(`q"\`), :key("éé")]
+}
+
+// The byte at which a text is found to be malformed.
+fn fault_at(text: Str) -> Int? {
+  _ = Mask.parse(text) catch e {
+    return if e is :malformed(offset, _) { offset } else { none }
+  }
+
+  none
+}
+
+test fault_at {
+  "a,"            => 2
+  ",a"            => 0
+  "a,,b"          => 2
+  "a."            => 2
+  "a..b"          => 2
+  "a. b"          => 2
+  "a -b"          => 2
+  "a, --b"        => 4
+  "a.-b"          => 2
+  "a*"            => 1
+  "a.**"          => 3
+  "$.a"           => 1
+  " -password"    => 1
+  "$, -photos[0]" => 10
+  "$, –password"  => 3
+  `a."b`          => 4
+  `a."b\`         => 5
+  `a."b\"`        => 6
+  `a."\x"`        => 2
+}
+
+test "a prefix is one pattern" {
+  expect parse_pattern("$") == []
+  expect parse_pattern("a, b") fails :malformed(1, _)
+  expect parse_pattern(each("", "-a")) fails :malformed(0, _)
+}
+
+test "a pattern that's too deep is refused" {
+  expect Mask.parse("a" + ".a".repeat(99)) succeeds
+  expect Mask.parse("a" + ".a".repeat(100)) fails :too_deep(100)
+  expect Mask.parse("a" + ".a".repeat(100), max_depth: 101) succeeds
+}
+
+test "patterns that would multiply are refused" {
+  bomb = List.filled_by(40, at => "*.".repeat(at) + "x." + "*.".repeat(40 - at) + "end{at}")
+  expect Mask.parse(bomb.join(",")) fails :too_complex(100_000)
+}
+
+test "a thousand ordinary patterns are within the limits" {
+  mask = Mask.parse(List.filled_by(1000, at => "users.user{at}.profile.name").join(","))
+  expect mask.selects(["users", "user999", "profile", "name"])
+}
+
+test "an error says what's wrong, and names its limit" {
+  expect message("a b") == "expected a comma at byte 2"
+  expect message("a.b.c") == "a pattern has more than 2 steps (max_depth)"
+  expect message("a,b") == "the mask takes more than 1 units of work (max_work)"
+}
+
+fn message(text: Str) -> Text {
+  _ = Mask.parse(text, max_depth: 2, max_work: 1) catch e { return "{e}" }
+  "accepted"
+}
