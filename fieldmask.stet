@@ -68,6 +68,15 @@ pub fn parse_pattern(text: Str, max_depth: Size = default_max_depth) -> List<Ste
   syntax.parse_pattern(text, max_depth)
 }
 
+// A mask prints as patterns that `parse` reads back, if its limits allow. Equal masks print the
+// same.
+pub Mask is Shown {
+  fn text(self) -> Text { syntax.rules_text(rules.of_node(@root)) }
+}
+
+// Writes a path as a pattern that matches it, such as `links."example.com".title`.
+pub fn path_text(path: [Text]) -> Text { syntax.pattern_text(path.map(key => Step.key(key))) }
+
 // Whether this very path is in the set. A mask that selects `profile.name` doesn't select
 // `profile`.
 pub fn Mask.selects(self, path: [Text]) -> Bool {
@@ -125,6 +134,15 @@ pub fn Mask.under(self, prefix: [Step]) -> Mask {
 }
 
 pub type Coverage = covered | misses(List<Text>)
+
+pub Coverage is Shown {
+  fn text(self) -> Text {
+    match self {
+      :covered => "covered"
+      :misses(path) => "misses {path_text(path)}"
+    }
+  }
+}
 
 // Says whether this mask selects all that `wanted` does, and if it doesn't, gives a path that it
 // misses. Where any key would do, that path has the lowest number that neither mask names there.

@@ -63,6 +63,85 @@ fn combine(operation: Operation, left: Node, right: Node, edit budget: Budget) -
   }
 }
 
+// Returns rules that select what `node` does. There's at most one for each of its nodes.
+pub fn of_node(node: Node) -> List<Rule> {
+  claim every route: Route { node.holds(route) == (verdict(result, route) is :selected) }
+
+  rules_between(some(:whole(false)), node)
+}
+
+// The rules that turn `start` into `goal`. If `start` is none, they have to work from any start.
+fn rules_between(start: Node?, goal: Node) -> List<Rule> {
+  claim every route: Route { verdict(result, route).leads(start, goal, route) }
+  claim if start == goal { result.is_empty() }
+  claim terminates
+  decreases goal.size()
+
+  var rules = List<Rule>()
+  if start == goal { return rules }
+
+  var base: Node = :whole(goal.has_root())
+  if start is some(node) and can_build_on(node, goal) {
+    base = node
+  } else {
+    rules.push(Rule { is_exception: not goal.has_root(), pattern: [] })
+  }
+
+  if goal is :whole(_) { return rules }
+
+  // allow(deep-input): It goes no deeper than the longest pattern in the node.
+  for_others = rules_between(base.others(), goal.others())
+  append_under(edit rules, :wildcard, for_others)
+  for at, entry in goal.named() {
+    invariant verdict(rules, :end).leads(start, goal, :end)
+    invariant every step: Step {
+      every rest: Route {
+        if step is :key(key) and goal.named()[at..].any(later => later.key == key) {
+          verdict(rules, :through(step, rest)).gives(start, :through(step, rest))
+            == verdict(for_others, rest).gives(base.after(step), rest)
+        } else {
+          verdict(rules, :through(step, rest)).leads(start, goal, :through(step, rest))
+        }
+      }
+    }
+
+    key = entry.key
+    append_under(edit rules, :key(key), rules_between(after_wildcard(base, goal, key), entry.node))
+  }
+
+  rules
+}
+
+// Building on a node that names other keys would take rules to undo each of them, and the output
+// could then be far larger than the goal.
+fn can_build_on(start: Node, goal: Node) -> Bool {
+  goal is :split(_)
+    and start.has_root() == goal.has_root()
+    and start.named().all(entry => goal.names(entry.key))
+}
+
+// What's under `key` once the wildcard's rules have been applied to `base`, if that's a node that
+// we already have.
+fn after_wildcard(base: Node, goal: Node, key: Str) -> Node? {
+  if not base.names(key) { return goal.others() }
+  if base.others() == goal.others() { base.child(key) } else { none }
+}
+
+fn append_under(edit rules: List<Rule>, step: Step, inner: [Rule]) {
+  claim every route: Route {
+    verdict(rules, route) == verdict(old rules, route).then(verdict_under(step, inner, route))
+  }
+
+  for at, rule in inner {
+    invariant every route: Route {
+      verdict(rules, route)
+        == verdict(old rules, route).then(verdict_under(step, inner[..at], route))
+    }
+
+    rules.push(Rule { ..rule, pattern: [step] + rule.pattern })
+  }
+}
+
 // The rest is only for proofs.
 
 pub spec type Verdict = selected | excepted | unmatched
@@ -76,6 +155,23 @@ pub spec fn verdict(rules: [Rule], route: Route) -> Verdict {
 
 spec fn Verdict.then(self, later: Verdict) -> Verdict {
   if later is :unmatched { self } else { later }
+}
+
+spec fn verdict_under(step: Step, rules: [Rule], route: Route) -> Verdict {
+  if route is :through(first, rest) and (step is :wildcard or step == first) {
+    verdict(rules, rest)
+  } else {
+    :unmatched
+  }
+}
+
+// Whether a route ends up selected, unless that depends on a start that isn't known.
+spec fn Verdict.gives(self, start: Node?, route: Route) -> Bool? {
+  if self is :unmatched { (try start).holds(route) } else { self is :selected }
+}
+
+spec fn Verdict.leads(self, start: Node?, goal: Node, route: Route) -> Bool {
+  @gives(start, route) == some(goal.holds(route))
 }
 
 spec fn Effect.verdict(self, route: Route) -> Verdict {

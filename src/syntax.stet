@@ -97,3 +97,19 @@ fn read_quoted_key(edit input: Scanner) -> Text fails ParseError {
 }
 
 fn expected(input: Scanner, what: Str) -> ParseError { :malformed(input.offset(), what) }
+
+pub fn rules_text(written: [Rule]) -> Text {
+  written
+    .map(rule => (if rule.is_exception { "-" } else { "" }) + pattern_text(rule.pattern))
+    .join(", ")
+}
+
+pub fn pattern_text(pattern: [Step]) -> Text {
+  if pattern.is_empty() { "$" } else { pattern.map(step_text).join(".") }
+}
+
+fn step_text(step: Step) -> Text {
+  :key(key) = step else return "*"
+  is_bare = not key.is_empty() and key[0] != '-' and key.bytes.all(byte => bare_key_bytes.has(byte))
+  if is_bare { key } else { json.quote(key) }
+}

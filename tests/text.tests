@@ -1,4 +1,6 @@
-import fieldmask { Mask, parse_pattern }
+import fieldmask { Mask, Step, parse_pattern, path_text }
+
+import ./model { Formula }
 
 test "patterns, exceptions and exceptions to those are read in order" {
   mask = Mask.parse(` profile, -profile.photos,profile.photos.*.id , "a.b".x-y `)
@@ -81,4 +83,35 @@ test "an error says what's wrong, and names its limit" {
 fn message(text: Str) -> Text {
   _ = Mask.parse(text, max_depth: 2, max_work: 1) catch e { return "{e}" }
   "accepted"
+}
+
+fn reprinted(text: Str) -> Text { Mask.parse(text).text() }
+
+test reprinted {
+  ""                                    => ""
+  "b,a.x,a"                             => "a, b"
+  "profile,-profile.photos"             => "profile, -profile.photos"
+  "friends.ann.age,friends.*.name"      => "friends.*.name, friends.ann.age"
+  "friends.ann.name,friends.*.name"     => "friends.*.name"
+  "$,-*.secret,admin.secret"            => "$, -*.secret, admin"
+  "a,-a.*"                              => "a, -a.*"
+  "*.x,*.y,-a.x"                        => "*.x, *.y, -a, a.y"
+  `"plain"."-a"."a.b"."*"."$".""."é\n"` => `plain."-a"."a.b"."*"."$".""."é\n"`
+}
+
+test "a printed mask reads back as the same mask" (formula: Formula, prefix: List<Step>) {
+  mask = formula.mask()
+  expect Mask.parse("{mask}") == mask
+  moved = mask.under(prefix).complement()
+  expect Mask.parse("{moved}", max_depth: prefix.size + 3) == moved
+}
+
+test "a printed path reads back as its own keys" (path: List<Text>) {
+  expect parse_pattern(path_text(path), max_depth: path.size) == path.map(key => Step.key(key))
+}
+
+test "a missed path is printed as a pattern" {
+  earlier = Mask.parse(`links, -links."example.com"`)
+  expect "{earlier.coverage(Mask.parse("links.*.title"))}" == `misses links."example.com".title`
+  expect "{earlier.coverage(earlier)}" == "covered"
 }
