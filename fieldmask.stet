@@ -6,9 +6,12 @@ pub module
 
 part src/laws
 
+import json { Tree }
+
 import ./src/rules
 import ./src/syntax
 import ./src/trie { Node, Route, route_of }
+import ./src/trim { has_leaf, has_value }
 import ./src/work { Budget }
 
 // Enough for a few thousand ordinary patterns. A unit of work is about one node of a mask, which
@@ -168,6 +171,41 @@ pub fn Mask.covers(self, wanted: Mask) -> Bool {
 pub fn Mask.can_combine(self, other: Mask, max_work: Size = default_max_work) -> Bool {
   var budget = Budget.new(max_work)
   budget.pay_to_combine(@root, other.root)
+}
+
+pub type NamesPosition = trim.NamesPosition
+
+// Keeps each value whose own path is selected, and the objects and arrays that lead to one, in
+// their order. Returns none if there's nothing to keep. A wildcard matches each item of an array,
+// and a mask that picks an item by its position is refused.
+pub fn Mask.trim(self, document: Tree) -> Tree? fails NamesPosition {
+  // No unselected leaf is kept, not even an empty object or array.
+  claim if succeeds {
+    every path: List<Text> {
+      if has_leaf(result, route_of(path)) { @selects(path) }
+    }
+  }
+
+  // Nothing that's selected is lost, and nothing is made up.
+  claim if succeeds {
+    every path: List<Text> {
+      every value: Tree {
+        was_there = has_value(some(document), route_of(path), value)
+        is_kept = has_value(result, route_of(path), value)
+        (is_kept or not (was_there and @selects(path))) and (was_there or not is_kept)
+      }
+    }
+  }
+
+  claim if fails { trim.names_a_number(@root) }
+
+  trim.trim(@root, document)
+}
+
+// The same as `trim`, for a document that's text. Numbers are kept exactly as they're written.
+pub fn Mask.trim_json(self, source: [u8], options: json.Options = json.Options {}) -> Text?
+    fails json.Error | NamesPosition {
+  (try @trim(json.parse_with(source, options).tree())).json()
 }
 
 // Whether `pattern` matches the first keys of `path`.

@@ -1,0 +1,158 @@
+// Cuts a JSON document down to the paths in a set.
+//
+// A leaf is a value with nothing inside it, which includes an empty object or array. An array's
+// items have their positions as keys.
+
+must only panic explicitly
+
+import json { Tree }
+
+import ./trie { Node, Route }
+
+// The mask treats one position differently from the rest, at a place where the document has an
+// array. Dropping an item renumbers those after it, so the result could have a leaf at a path that
+// isn't selected. Ignoring the position would be worse, since `-friends.0` would then hide nothing.
+pub data NamesPosition { position: Text }
+
+NamesPosition is Shown {
+  fn text(self) -> Text {
+    "the mask names item {@position} of an array, where only * can be used"
+  }
+}
+
+// Keeps each value whose own path is in the set, and the objects and arrays that lead to one.
+pub fn trim(node: Node, tree: Tree) -> Tree? fails NamesPosition {
+  claim if succeeds { is_trimmed(node, tree, result) } else { names_a_number(node) }
+  claim terminates
+  decreases (node.size(), 1)
+
+  if node is :whole(is_full) {
+    return if is_full { some(tree) } else { none }
+  }
+
+  // allow(deep-input): It goes no deeper than the longest pattern in the node.
+  match tree {
+    :object(fields) => trim_object(node, tree, fields.names)
+    :list(items) => trim_array(node, items)
+    else => if node.has_root() { some(tree) } else { none }
+  }
+}
+
+fn trim_object(node: Node, object: Tree, names: [Text]) -> Tree? fails NamesPosition {
+  proved require node is :split(_) and object is :object(fields) and fields.names == names
+  claim if succeeds { is_trimmed(node, object, result) } else { names_a_number(node) }
+  claim terminates
+  decreases (node.size(), 0)
+
+  var kept = json.from_members([]), is_empty = true
+  for at, name in names {
+    invariant kept is :object(_) and is_empty == is_leaf(kept)
+    invariant every key: Text {
+      if names[..at].has(key) {
+        object.member_named(key) is some(member)
+          and is_trimmed(node.after(:key(key)), member, kept.member_named(key))
+      } else {
+        kept.member_named(key) is none
+      }
+    }
+
+    member = object.get(name) else panic("an object has each of its own names")
+    if trim(node.child(name), member) is some(value) {
+      _ = kept.put(name, value)
+      is_empty = false
+    }
+  }
+
+  if is_empty and not node.has_root() { none } else { some(kept) }
+}
+
+fn trim_array(node: Node, items: [Tree]) -> Tree? fails NamesPosition {
+  proved require node is :split(_)
+  claim if succeeds { is_trimmed(node, :list(items), result) } else { names_a_number(node) }
+  claim terminates
+  decreases (node.size(), 0)
+
+  if node.named().first_where(entry => is_number(entry.key)) is some(entry) {
+    fail NamesPosition { position: entry.key }
+  }
+
+  var kept = List<Tree>()
+  for at, item in items {
+    invariant every value in kept {
+      any source in items { is_trimmed(node.others(), source, some(value)) }
+    }
+
+    invariant every source in items[..at] {
+      is_trimmed(node.others(), source, none)
+        or any value in kept { is_trimmed(node.others(), source, some(value)) }
+    }
+
+    if trim(node.others(), item) is some(value) { kept.push(value) }
+  }
+
+  if kept.is_empty() and not node.has_root() { none } else { some(Tree.list(kept)) }
+}
+
+fn is_number(key: Str) -> Bool {
+  claim result == is_position(key)
+
+  not key.is_empty() and key.bytes.all(byte => byte.is_digit())
+}
+
+// The rest is only for proofs.
+
+spec fn is_trimmed(node: Node, tree: Tree, trimmed: Tree?) -> Bool {
+  every route: Route {
+    (not has_leaf(trimmed, route) or node.holds(route)) and every value: Tree {
+      if has_value(tree, route, value) {
+        has_value(trimmed, route, value) or not node.holds(route)
+      } else {
+        not has_value(trimmed, route, value)
+      }
+    }
+  }
+}
+
+// Whether `route` leads to a leaf. Trimming renumbers an array's items, so here any position leads
+// to any item.
+pub spec fn has_leaf(document: Tree?, route: Route) -> Bool {
+  tree = document else return false
+  :through(step, rest) = route else return is_leaf(tree)
+  :key(key) = step else return false
+  :list(items) = tree else return has_leaf(tree.member_named(key), rest)
+  is_position(key) and any item in items { has_leaf(some(item), rest) }
+}
+
+// Whether `route` leads to `value`, apart from what's inside it if it's an object or an array.
+pub spec fn has_value(document: Tree?, route: Route, value: Tree) -> Bool {
+  tree = document else return false
+  :through(step, rest) = route else return is_alike(tree, value)
+  :key(key) = step else return false
+  :list(items) = tree else return has_value(tree.member_named(key), rest, value)
+  is_position(key) and any item in items { has_value(some(item), rest, value) }
+}
+
+spec fn is_leaf(tree: Tree) -> Bool {
+  match tree {
+    :object(fields) => fields.names.is_empty()
+    :list(items) => items.is_empty()
+    else => true
+  }
+}
+
+spec fn is_alike(a: Tree, b: Tree) -> Bool {
+  (a, b) is (:object(_), :object(_)) | (:list(_), :list(_)) or a == b
+}
+
+spec fn is_position(key: [u8]) -> Bool {
+  key.size > 0 and every byte in key { '0' <= byte <= '9' }
+}
+
+// Whether some key that could be a position is treated differently from the rest, at any level.
+pub spec fn names_a_number(node: Node) -> Bool {
+  decreases node.size()
+
+  if node is :whole(_) { return false }
+  names_a_number(node.others())
+    or any entry in node.named() { is_position(entry.key) or names_a_number(entry.node) }
+}

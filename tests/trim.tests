@@ -1,0 +1,97 @@
+import fieldmask { Mask, NamesPosition }
+import json { Tree }
+
+import ./model { Formula }
+
+fn trimmed(mask: Str, document: Str) -> Text? { Mask.parse(mask).trim_json(document) }
+
+test "one client gets a profile without its photos, and another each friend's name" {
+  user = `{"profile": {"name": "Ann", "photos": ["a.png"], "age": 31}, "friends": [`
+    + `{"name": "Bo", "phone": "555"}, {"phone": "556"}, {"name": {"first": "Cy"}}]}`
+  expect trimmed("profile, -profile.photos", user) == `{"profile":{"name":"Ann","age":31}}`
+  expect trimmed("friends.*.name", user) == `{"friends":[{"name":"Bo"},{"name":{"first":"Cy"}}]}`
+}
+
+test trimmed {
+  "$", `7`                                  => `7`
+  "a", `7`                                  => none
+  "", `{"a":1}`                             => none
+  "b", `{"a":1}`                            => none
+  "a.b", `{"a":1}`                          => none
+  "a.b", `{"a":{}}`                         => none
+  "a, -a.b", `{"a":1}`                      => `{"a":1}`
+  "a, -a.b", `{"a":{"b":1}}`                => `{"a":{}}`
+  "a, -a.*", `{"a":[1,2]}`                  => `{"a":[]}`
+  "a", `{"a":null,"b":null}`                => `{"a":null}`
+  "a, z", `{"z":1.50,"m":0,"a":1e999}`      => `{"z":1.50,"a":1e999}`
+  "*.*.x", `[[{"x":1,"y":2}],[],[3]]`       => `[[{"x":1}]]`
+  "*.name", `{"tags":[1],"pet":{"name":2}}` => `{"pet":{"name":2}}`
+  "users.7", `{"users":{"7":1,"8":2}}`      => `{"users":{"7":1}}`
+  "$, -pin", `{"p\u0069n":1234}`            => `{}`
+}
+
+test "an array's item can't be picked or hidden by its position" {
+  expect trimmed(
+    each("friends.1", "$, -friends.1"),
+    each(`{"friends":["Bo","Cy"]}`, `{"friends":[]}`),
+  ) fails NamesPosition { position: "1" }
+}
+
+test "a document that's malformed, ambiguous or too deep is refused" {
+  deep = "[".repeat(101) + "]".repeat(101)
+  expect trimmed("$", each(`{"a":`, `{"a":1,"a":2}`, "")) fails json.Error { .. }
+  expect trimmed("$", deep) fails json.Error { cause: :too_deep, .. }
+  expect Mask.everything().trim_json(deep, json.Options { max_depth: 101 }) == deep
+}
+
+// A document with the keys that the model's formulas name, and one more.
+type Document = leaf(u8) | list(Documents) | object(Documents)
+type Documents = List<Document> where it.size <= 3
+
+fn Document.tree(self) -> Tree {
+  match self {
+    :leaf(number) => json.from_int(number)
+    :list(items) => :list(items.map(item => item.tree()))
+    :object(members) => {
+      var object = json.from_members([])
+      for at, member in members { _ = object.put(["b", "a", "c"][at], member.tree()) }
+      object
+    }
+  }
+}
+
+// Asks the formula about the full path of every value.
+fn plain_trim(formula: Formula, tree: Tree, path: List<Text>) -> Text? {
+  var parts = List<Text>(), text = tree.json()
+  if tree is :list(items) {
+    for at, item in items {
+      if plain_trim(formula, item, path + ["{at}"]) is some(part) { parts.push(part) }
+    }
+
+    text = "[" + parts.join(",") + "]"
+  } else if tree is :object(fields) {
+    for at, name in fields.names {
+      part = plain_trim(formula, fields.values[at], path + [name]) else continue
+      parts.push("\"{name}\":{part}")
+    }
+
+    text = "\{" + parts.join(",") + "}"
+  }
+
+  if formula.selects(path) or not parts.is_empty() { text } else { none }
+}
+
+test "trimming agrees with a plain version" (formula: Formula, document: Document) {
+  tree = document.tree()
+  expect formula.mask().trim_json(tree.json()) == plain_trim(formula, tree, [])
+}
+
+test "a covered request can be answered from the earlier answer" (
+  request: Formula,
+  more: Formula,
+  document: Document,
+) {
+  (later, earlier) = (request.mask(), request.mask().union(more.mask()))
+  from_cache = if earlier.trim(document.tree()) is some(answer) { later.trim(answer) } else { none }
+  expect from_cache == later.trim(document.tree())
+}
