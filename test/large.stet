@@ -1,0 +1,67 @@
+// Runs large and hostile inputs through the package, and prints how long each took.
+import fieldmask { Mask }
+
+data Wrong { job: Text }
+
+fn check<E>(job: Str, is_right: fn() -> Bool fails E) {
+  start = Clock.monotonic()
+  if not is_right() { fail Wrong { job } }
+  Console.print("{job}: {Clock.monotonic() - start}")
+}
+
+fn patterns(count: Size, pattern: fn(Int) -> Text) -> Text {
+  List.filled_by(count, pattern).join(",")
+}
+
+fn is_refused(text: Str) -> Bool {
+  _ = Mask.parse(text) catch e { return e is :too_complex(_) | :too_deep(_) }
+  false
+}
+
+fn main() {
+  check("a document of 200,000 friends", () => {
+    friends = patterns(200_000, n => "\{\"name\":\"n{n}\",\"phone\":{n},\"tags\":[1,2,3]}")
+    names = patterns(200_000, n => "\{\"name\":\"n{n}\"}")
+    Mask.parse("*.name").trim_json("[{friends}]") == "[{names}]"
+  })
+
+  check("an object of 500,000 members", () => {
+    rest = patterns(500_000, n => "\"k{n}\":{n}")
+    Mask.parse("$, -pin").trim_json("\{\"pin\":1,{rest}}") == "\{{rest}}"
+  })
+
+  check("a mask of 100,000 patterns", () => {
+    mask = Mask.parse(patterns(100_000, n => "users.u{n}.name"), max_work: 100_000_000)
+    Mask.parse("{mask}", max_work: 100_000_000) == mask
+      and mask.complement().complement() == mask
+      and mask.coverage(Mask.parse("users.*.name")) == :misses(["users", "0", "name"])
+  })
+
+  check("a mask 1,000 levels deep", () => {
+    mask = Mask.of(List.filled(1000, fieldmask.Step.key("a")))
+    Mask.parse("{mask}", max_depth: 1000) == mask
+      and mask.complement().complement() == mask
+      and not Mask.nothing().covers(mask)
+  })
+
+  check("a pattern of a million steps", () => is_refused("a.".repeat(1_000_000) + "a"))
+  check("a million patterns", () => is_refused(patterns(1_000_000, n => "k{n}")))
+
+  check("wildcards that double the mask", () => {
+    is_refused(patterns(90, n => "*.".repeat(n) + "x." + "*.".repeat(90 - n) + "end{n}"))
+  })
+
+  check("a long key that would be copied under many others", () => {
+    is_refused("*." + "k".repeat(1_000_000) + "," + patterns(1000, n => "k{n}.x"))
+  })
+
+  check("a long key that would be printed many times", () => {
+    is_refused(patterns(1000, n => "*.k{n}") + ",-" + "k".repeat(1_000_000) + ".k0")
+  })
+
+  check("two masks that multiply", () => {
+    rows = Mask.parse(patterns(2000, n => "row{n}.id"))
+    columns = Mask.parse(patterns(2000, n => "*.column{n}"))
+    not rows.can_combine(columns)
+  })
+}
