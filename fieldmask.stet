@@ -14,7 +14,7 @@ import ./src/trie { Node, Route, route_of }
 import ./src/trim { has_leaf, has_value }
 import ./src/work { Budget }
 
-// Enough for a few thousand ordinary patterns. A unit of work is about one node of a mask, which
+// Enough for a thousand ordinary patterns. A unit of work is about one node of a mask, which
 // takes up to a few hundred bytes.
 pub const default_max_work: Size = 100_000
 
@@ -89,9 +89,9 @@ pub fn Mask.selects(self, path: [Text]) -> Bool {
 }
 
 pub fn Mask.is_empty(self) -> Bool {
-  claim result == every path: List<Text> { not @selects(path) }
+  claim result == (self == Mask.nothing())
 
-  Mask.nothing().covers(self)
+  @root is :whole(false)
 }
 
 pub fn Mask.union(self, other: Mask) -> Mask {

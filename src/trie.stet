@@ -52,6 +52,8 @@ pub fn Node.child(self, key: Str) -> read Node {
   if @find(key) is some(at) { @named()[at].node } else { @others() }
 }
 
+fn Node.keys(self) -> List<Str> { @named().map(entry => entry.key[..]) }
+
 pub fn Node.names(self, key: Str) -> Bool { @find(key) is not none }
 
 fn Node.find(self, key: Str) -> Int? {
@@ -188,9 +190,7 @@ pub fn keys_of_both(left: Node, right: Node) -> List<Str> {
   claim every entry in left.named() { result.has(entry.key) }
   claim every entry in right.named() { result.has(entry.key) }
 
-  var keys = List<Str>()
-  for entry in left.named() { keys.push(entry.key) }
-  for entry in right.named() { keys.push(entry.key) }
+  var keys = left.keys() + right.keys()
   keys.sort()
   keys.dedup()
   keys
@@ -210,7 +210,9 @@ pub fn find_missed(held: Node, wanted: Node) -> List<Text>? {
   if held is :whole(true) or wanted is :whole(false) { return none }
   if wanted.has_root() and not held.has_root() { return some([]) }
 
-  keys = keys_of_both(held, wanted)
+  // If a request has no wildcard here, only its own keys matter, however many were asked for
+  // before.
+  keys = if wanted.others() is :whole(false) { wanted.keys() } else { keys_of_both(held, wanted) }
   for key in keys {
     // allow(deep-input): It goes no deeper than the longest pattern in either node.
     if find_missed(held.child(key), wanted.child(key)) is some(rest) { return prepend(key, rest) }

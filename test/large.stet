@@ -37,6 +37,15 @@ fn main() {
       and mask.coverage(Mask.parse("users.*.name")) == :misses(["users", "0", "name"])
   })
 
+  check("100,000 small requests against one wide one", () => {
+    earlier = Mask.parse(patterns(5000, n => "k{n}"))
+    for n in 0..100_000 {
+      if earlier.covers(Mask.parse("k{n}.id")) != (n < 5000) { return false }
+    }
+
+    true
+  })
+
   check("a mask 1,000 levels deep", () => {
     mask = Mask.of(List.filled(1000, fieldmask.Step.key("a")))
     Mask.parse("{mask}", max_depth: 1000) == mask
