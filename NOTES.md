@@ -17,3 +17,13 @@
 5. Trimming never loses a selected leaf.
 6. A mask's text means what it says, and a mask that's printed reads back as the same mask.
 7. No text from a client can crash my service, or make a mask that fills its memory.
+
+## Other rules
+- A text that starts with an exception, such as `-password`, is refused, since it would select
+  nothing. Write `$, -password`.
+- Whitespace is allowed around a pattern, but not inside one.
+- `*` doesn't select the document itself, so it doesn't cover `$`. The same goes for `a.*` and `a`.
+- Where any key would do, a missed path has the lowest number that neither mask names there.
+- Equal masks print the same, with a wildcard first and then keys in byte order. The printed text
+  isn't always the shortest, and reading it back may take more work than the original text did.
+- Any key that's all digits counts as a position. It's refused even if the array is empty or shorter.

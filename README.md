@@ -1,2 +1,82 @@
 # fieldmask
-Selections of paths in nested data, with wildcards and exceptions, as a Stet package.
+Selections of paths in nested data, with wildcards and exceptions. A mask is a set of paths. You can join, intersect, subtract and complement masks, move one under a prefix, ask whether one covers another, and trim a JSON document to fit.
+
+Add the package to a program with `stet add PATH/TO/THIS/FOLDER local/fieldmask`.
+
+```stet
+import local/fieldmask { Mask }
+
+fn main() {
+  user = `{"profile": {"name": "Ann", "photos": [1]}, "friends": [{"name": "Bo", "age": 30}]}`
+  profile = Mask.parse("profile, -profile.photos")
+  names = Mask.parse("name").under(fieldmask.parse_pattern("friends.*"))
+  both = profile.union(names)
+
+  Console.print("{both}")  // friends.*.name, profile, -profile.photos
+  Console.print("{both.coverage(Mask.parse("profile"))}")  // misses profile.photos
+
+  // {"profile":{"name":"Ann"},"friends":[{"name":"Bo"}]}
+  Console.print(both.trim_json(user) else "null")
+}
+```
+
+demo/main.stet is a longer example, with a policy and a cache.
+
+## Writing a mask
+A mask is patterns with commas between them. A pattern selects what it matches and everything under that. After a `-` it's an exception, and the last pattern that matches a path decides.
+
+| Text | Selects |
+|-|-|
+| `profile.name, id` | Those two fields, with all that's inside them |
+| `friends.*.name` | The name of each friend. `*` is any one key of an object, or any item of an array |
+| `profile, -profile.photos` | The profile, apart from its photos |
+| `$, -password` | Everything but the password. `$` is the whole document |
+| `$, -*.key, admin.key` | An exception to an exception |
+| `links."example.com"` | A key is a JSON string, unless it has only ASCII letters, digits, `_` and `-`, and doesn't start with `-` |
+| An empty text | Nothing |
+
+An array is a level of its own, so to hide each friend's phone, write `-friends.*.phone`. `-friends.phone` matches nothing in an array.
+
+## The calls
+| Call | What it does |
+|-|-|
+| `Mask.parse(text)` | Reads a mask, or fails with a `ParseError` |
+| `Mask.of([:key("links"), :key(host)])` | Makes a mask from one pattern's steps, each a `:key` or `:wildcard`. Use this for outside keys, and don't splice them into text |
+| `Mask.everything()`, `Mask.nothing()` | Every path, and none |
+| `a.union(b)`, `a.intersection(b)`, `a.difference(b)`, `a.complement()` | The operations on sets |
+| `a.under(prefix)` | Moves a mask under some steps, such as `parse_pattern("friends.*")` |
+| `a.selects(["profile", "name"])` | Whether that very path is selected |
+| `a == b`, `a.is_empty()` | Compares the paths that masks select. A mask can be a Map's key |
+| `a.coverage(b)` | `:covered`, or `:misses(path)` with a path that `b` selects and `a` doesn't. `a.covers(b)` gives a Bool |
+| `a.trim(tree)`, `a.trim_json(text)` | Trims a `json.Tree` or JSON text, and returns none if nothing is left |
+| `"{a}"`, `path_text(path)` | Writes a mask or a path in the syntax above |
+| `a.can_combine(b)` | Whether combining or comparing two masks is cheap (see Limits) |
+
+## Trimming
+A value is kept if its own path is selected, or if something inside it is kept. So `a, -a.b` turns `{"a":{"b":1}}` into `{"a":{}}`, and `friends.*.name` drops a friend who has no name. Members and items stay in their order, and numbers stay as they were written.
+
+Dropping an item renumbers the rest, so a mask can't pick an array's item by position. `friends.0` fails with `NamesPosition` if `friends` is an array, and is an ordinary key if it's an object.
+
+## Limits
+Wildcards multiply, so a few dozen short patterns can describe a mask that wouldn't fit in memory. `Mask.parse` takes two limits, which you can change:
+- `max_work` is 100,000 units, each about one node of a mask. That's enough for a thousand ordinary patterns.
+- `max_depth` is 100 steps in a pattern.
+
+The other calls on masks have no limit. Combining or comparing two takes at worst the product of their sizes, so if strangers chose both, or you keep joining their requests, ask `can_combine` first. A mask that you build hundreds of thousands of levels deep overflows the stack.
+
+`trim_json` takes `json.Options`. By default it refuses a document that repeats a key or is more than 100 levels deep.
+
+## What's proved
+- `of`, `everything`, `nothing`, `union`, `intersection`, `difference`, `complement` and `under` select exactly the paths that they should.
+- `coverage` says `:covered` only if no path is missed, and otherwise gives a path that really is.
+- Masks that select the same paths are equal, provided that comparing them by `coverage` returns. Complementing twice returns the original, and the axioms of a Boolean algebra hold with `==` (src/laws.stet).
+- `trim` keeps no unselected leaf, not even an empty object or array. It loses nothing that's selected, and makes nothing up. It only refuses a mask that names a number as a key. These proofs don't tell one position of an array from another.
+- Once a text has been split into patterns, the last one that matches a path decides. The patterns that are chosen to print a mask select just what it does.
+
+## What's only tested
+- Splitting text into patterns, and spelling them out again, so that a printed mask reads back.
+- That trimming keeps the order of members, and the order and number of items, and that a covered request can be answered from the earlier answer. So is the reading and writing of text in `trim_json`.
+- That `max_work` and `can_combine` bound a mask's size, and that hostile texts are refused quickly (test/large.stet).
+- That `coverage` always finds a key that neither mask names. It would panic if it didn't.
+
+The tests also compare the operations and trimming with plain versions, on random masks and documents.
