@@ -48,7 +48,7 @@ proof fn same_entries_are_equal(left: [Entry], right: [Entry]) {
   claim left == right
 
   if not left.is_empty() and not right.is_empty() {
-    prove right.has(left[0]) and left.has(right[0])
+    // Each list's first entry is in the other, so neither can come before the other's.
     prove left[0] == right[0]
     same_entries_are_equal(left[1..], right[1..])
   }

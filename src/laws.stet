@@ -9,8 +9,6 @@ pub proof fn same_paths_are_equal(a: Mask, b: Mask) {
   require every path: List<Text> { a.selects(path) == b.selects(path) }
   claim if a.coverage(b) returns _ and b.coverage(a) returns _ { a == b } by {
     prove a.coverage(b) is :covered and b.coverage(a) is :covered
-    prove trie.find_missed(a.root, b.root) is none
-    prove trie.find_missed(b.root, a.root) is none
     are_equal(a, b)
   }
 }

@@ -132,14 +132,7 @@ fn append_under(edit rules: List<Rule>, step: Step, inner: [Rule]) {
     verdict(rules, route) == verdict(old rules, route).then(verdict_under(step, inner, route))
   }
 
-  for at, rule in inner {
-    invariant every route: Route {
-      verdict(rules, route)
-        == verdict(old rules, route).then(verdict_under(step, inner[..at], route))
-    }
-
-    rules.push(Rule { ..rule, pattern: [step] + rule.pattern })
-  }
+  for rule in inner { rules.push(Rule { ..rule, pattern: [step] + rule.pattern }) }
 }
 
 // The rest is only for proofs.

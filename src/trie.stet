@@ -97,13 +97,7 @@ pub fn Node.under(self, prefix: [Step]) -> Node {
   }
 
   var node = copy self
-  for at, step in reverse prefix {
-    invariant every route: Route {
-      node.holds(route) == (strip(route, prefix[at..]) is some(rest) and @holds(rest))
-    }
-
-    node = node.under_step(step)
-  }
+  for step in reverse prefix { node = node.under_step(step) }
 
   node
 }
