@@ -34,6 +34,8 @@ pub fn parse_rules(text: Str, max_depth: Size) -> List<Rule> fails ParseError {
     every rule in result { rule.pattern.size <= max_depth }
   }
 
+  claim terminates
+
   var input = scan.new(text), parsed = List<Rule>()
   first = input.skip_to_token() else return parsed
 
