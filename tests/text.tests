@@ -95,6 +95,7 @@ test reprinted {
   "friends.ann.name,friends.*.name"     => "friends.*.name"
   "$,-*.secret,admin.secret"            => "$, -*.secret, admin"
   "a,-a.*"                              => "a, -a.*"
+  "*.a.x,b.*.y,b.a.z"                   => "*.a.x, b.*.y, -b.a, b.a.x, b.a.y, b.a.z"
   "*.x,*.y,-a.x"                        => "*.x, *.y, -a, a.y"
   `"plain"."-a"."a.b"."*"."$".""."é\n"` => `plain."-a"."a.b"."*"."$".""."é\n"`
 }

@@ -35,6 +35,9 @@ test "an array's item can't be picked or hidden by its position" {
     each("friends.1", "$, -friends.1"),
     each(`{"friends":["Bo","Cy"]}`, `{"friends":[]}`),
   ) fails NamesPosition { position: "1" }
+
+  refusal = NamesPosition { position: "1" }
+  expect "{refusal}" == "the mask names item 1 of an array, where only * can be used"
 }
 
 test "a document that's malformed, ambiguous or too deep is refused" {
