@@ -11,8 +11,11 @@ pub type Node = whole(Bool) | split(Frozen<Branch>)
 
 pub data Entry { key: Text, node: Node }
 
-pub type Branch { has_root: Bool, named: List<Entry>, others: Node }
+// `number_at` is where the first key that's a number is. Trimming asks that at every array, so
+// searching for it there would multiply the size of a mask by the size of a document.
+pub type Branch { has_root: Bool, named: List<Entry>, others: Node, number_at: Int? }
   claim is_in_order(@named)
+  claim @number_at == @named.find_where(entry => is_position(entry.key))
   // A key is only named if it's treated differently from the rest.
   claim every entry in @named { entry.node != @others }
   // A set that has every path or none is never a branch.
@@ -52,6 +55,24 @@ pub fn Node.child(self, key: Str) -> read Node {
   if @find(key) is some(at) { @named()[at].node } else { @others() }
 }
 
+// The first named key that could be a position in an array.
+pub fn Node.named_number(self) -> Str? {
+  claim if result is some(key) {
+    is_position(key) and any entry in @named() { entry.key == key }
+  } else {
+    every entry in @named() { not is_position(entry.key) }
+  }
+
+  :split(branch) = self else return none
+  branch.named[try branch.number_at].key
+}
+
+fn is_number(key: Str) -> Bool {
+  claim result == is_position(key)
+
+  not key.is_empty() and key.bytes.all(byte => byte.is_digit())
+}
+
 fn Node.keys(self) -> List<Str> { @named().map(entry => entry.key[..]) }
 
 pub fn Node.names(self, key: Str) -> Bool { @find(key) is not none }
@@ -87,7 +108,8 @@ pub fn branch(has_root: Bool, take named: List<Entry>, take others: Node) -> Nod
 
   named.retain(entry => entry.node != others)
   if named.is_empty() and others == :whole(has_root) { return others }
-  :split(Frozen.of(Branch { has_root, named, others }))
+  number_at = named.find_where(entry => is_number(entry.key))
+  :split(Frozen.of(Branch { has_root, named, others, number_at }))
 }
 
 // Puts everything that `prefix` matches in front of each path.
@@ -277,6 +299,10 @@ pub spec fn is_in_order(named: [Entry]) -> Bool {
   every j in 0..named.size {
     every i in 0..j { named[i].key < named[j].key }
   }
+}
+
+pub spec fn is_position(key: [u8]) -> Bool {
+  key.size > 0 and every byte in key { '0' <= byte <= '9' }
 }
 
 // What's left of a route after its start, if that matches `prefix`.

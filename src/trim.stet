@@ -7,7 +7,7 @@ must only panic explicitly
 
 import json { Tree }
 
-import ./trie { Node, Route }
+import ./trie { Node, Route, is_position }
 
 // The mask treats one position differently from the rest, at a place where the document has an
 // array. Dropping an item renumbers those after it, so the result could have a leaf at a path that
@@ -72,9 +72,7 @@ fn trim_array(node: Node, items: [Tree]) -> Tree? fails NamesPosition {
   claim terminates
   decreases (node.size(), 0)
 
-  if node.named().first_where(entry => is_number(entry.key)) is some(entry) {
-    fail NamesPosition { position: entry.key }
-  }
+  if node.named_number() is some(position) { fail NamesPosition { position } }
 
   var kept = List<Tree>()
   for at, item in items {
@@ -91,12 +89,6 @@ fn trim_array(node: Node, items: [Tree]) -> Tree? fails NamesPosition {
   }
 
   if kept.is_empty() and not node.has_root() { none } else { some(Tree.list(kept)) }
-}
-
-fn is_number(key: Str) -> Bool {
-  claim result == is_position(key)
-
-  not key.is_empty() and key.bytes.all(byte => byte.is_digit())
 }
 
 // The rest is only for proofs.
@@ -142,10 +134,6 @@ spec fn is_leaf(tree: Tree) -> Bool {
 
 spec fn is_alike(a: Tree, b: Tree) -> Bool {
   (a, b) is (:object(_), :object(_)) | (:list(_), :list(_)) or a == b
-}
-
-spec fn is_position(key: [u8]) -> Bool {
-  key.size > 0 and every byte in key { '0' <= byte <= '9' }
 }
 
 // Whether some key that could be a position is treated differently from the rest, at any level.

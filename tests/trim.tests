@@ -40,6 +40,13 @@ test "an array's item can't be picked or hidden by its position" {
   expect "{refusal}" == "the mask names item 1 of an array, where only * can be used"
 }
 
+test "a position is noticed among other keys, and only where it's treated differently" {
+  expect trimmed(`"", 0x, 10, 9, a`, "[1]") fails NamesPosition { position: "10" }
+  expect trimmed(`"", 0x, a`, "[1]") == none
+  expect trimmed("*, 0", "[1]") == "[1]"
+  expect Mask.parse("0, a").difference(Mask.parse("0")).trim_json("[1]") == none
+}
+
 test "a document that's malformed, ambiguous or too deep is refused" {
   deep = "[".repeat(101) + "]".repeat(101)
   expect trimmed("$", each(`{"a":`, `{"a":1,"a":2}`, "")) fails json.Error { .. }
