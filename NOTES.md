@@ -6,6 +6,10 @@
   item renumbers the rest, so a kept leaf could land on a path that isn't selected, and a cached
   answer could give the wrong friend.
 - **Does a wildcard span several levels?** It's taken to match exactly one key.
+- **What should become of half of a surrogate pair, such as a lone `\ud83d`?** Stet's text can't
+  hold one, so it's refused in a mask, and anywhere in a document, even in a part that would be
+  dropped. JavaScript writes one when it cuts a string inside an emoji, so real records can have
+  them. The other choice is to turn it into U+FFFD, which breaks rules 4 and 5.
 
 ## Rules that must always hold
 1. Joining, intersecting, subtracting or complementing masks selects exactly the paths that the same

@@ -64,7 +64,7 @@ Wildcards multiply, so a few dozen short patterns can describe a mask that would
 
 The other calls on masks have no limit. Combining or comparing two takes at worst the product of their sizes, so if strangers chose both, or you keep joining their requests, ask `can_combine` first. A mask that you build hundreds of thousands of levels deep overflows the stack.
 
-`trim_json` takes `json.Options`. By default it refuses a document that repeats a key or is more than 100 levels deep.
+`trim_json` takes `json.Options`. By default it refuses a document that repeats a key or is more than 100 levels deep. It always refuses one with half of a surrogate pair, such as a lone `\ud83d`, which it would otherwise have to change. To accept that and read it as U+FFFD, pass the text through `json.make_strict` first.
 
 ## What's proved
 - `of`, `everything`, `nothing`, `union`, `intersection`, `difference`, `complement` and `under` select exactly the paths that they should.

@@ -8,6 +8,7 @@ part src/laws
 
 import json { Tree }
 
+import ./src/document
 import ./src/rules
 import ./src/syntax
 import ./src/trie { Node, Route, route_of }
@@ -202,10 +203,11 @@ pub fn Mask.trim(self, document: Tree) -> Tree? fails NamesPosition {
   trim.trim(@root, document)
 }
 
-// The same as `trim`, for a document that's text. Numbers are kept exactly as they're written.
+// The same as `trim`, for a document that's text. Numbers are kept exactly as they're written. Half
+// of a surrogate pair is refused. To read it as U+FFFD, pass the text through `json.make_strict`.
 pub fn Mask.trim_json(self, source: [u8], options: json.Options = json.Options {}) -> Text?
     fails json.Error | NamesPosition {
-  (try @trim(json.parse_with(source, options).tree())).json()
+  (try @trim(document.read(source, options))).json()
 }
 
 // Whether `pattern` matches the first keys of `path`.

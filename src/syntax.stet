@@ -95,7 +95,15 @@ fn read_quoted_key(edit input: Scanner) -> Text fails ParseError {
     if input.next() is none { fail expected(input, "a closing quote") }
   }
 
-  json.unquote(input.text_since(start)) else fail :malformed(start, "a valid JSON string")
+  quoted = input.text_since(start)
+  key = json.unquote(quoted) else fail :malformed(start, "a valid JSON string")
+
+  // Every such half is read as U+FFFD, so the pattern would match keys that it doesn't name.
+  if json.has_lone_surrogate(quoted) {
+    fail :malformed(start, "a key without half of a surrogate pair")
+  }
+
+  key
 }
 
 fn expected(input: Scanner, what: Str) -> ParseError { :malformed(input.offset(), what) }

@@ -52,6 +52,17 @@ test fault_at {
   `a."\x"`        => 2
 }
 
+test "a key with half of a surrogate pair is refused, since it would match other keys too" {
+  key = each(`"\ud800"`, `"\udc00"`, `"\ud83dx"`, `"\ude00\ud83d"`, `"\\\uD83D"`)
+  expect Mask.parse("$, -{key}") fails :malformed(4, _)
+  expect parse_pattern("a.{key}") fails :malformed(2, _)
+}
+
+test "a whole surrogate pair is a key, and so is what only looks like half of one" {
+  expect parse_pattern(`"\ud83d\ude00"."\\ud83d"."\ufffd"`)
+    == [:key("😀"), :key(`\ud83d`), :key("\u{fffd}")]
+}
+
 test "a prefix is one pattern" {
   expect parse_pattern("$") == []
   expect parse_pattern("a, b") fails :malformed(1, _)

@@ -54,6 +54,29 @@ test "a document that's malformed, ambiguous or too deep is refused" {
   expect Mask.everything().trim_json(deep, json.Options { max_depth: 101 }) == deep
 }
 
+test "a document with half of a surrogate pair is refused, and not silently changed" {
+  document = each(`"\ud83d"`, `{"a":["x\ude00"]}`, `{"\ud801":1}`)
+  expect trimmed(each("$", `$, -"\ufffd"`), document) fails json.Error { cause: :invalid, .. }
+}
+
+test "that refusal says why, and whether a client is at fault" {
+  _ = Mask.everything()
+      .trim_json(`"\ud83d"`, json.Options { from_request: true }) catch json.Error(e) {
+    expect e.from_request and e.public_message().contains("half of a surrogate pair")
+    return
+  }
+
+  expect false
+}
+
+test "a caller can choose to read half of a pair as U+FFFD" {
+  expect Mask.everything().trim_json(json.make_strict(`"\ud83d"`, :null)) == "\"\u{fffd}\""
+}
+
+test "a string keeps its value, however it's escaped" {
+  expect trimmed("$", `["\ud83d\ude00","\\ud83d","\u0000\/\n"]`) == `["😀","\\ud83d","\u0000/\n"]`
+}
+
 // A document with the keys that the model's formulas name, and one more.
 type Document = leaf(u8) | list(Documents) | object(Documents)
 type Documents = List<Document> where it.size <= 3
