@@ -12,7 +12,7 @@ import ./src/document
 import ./src/rules
 import ./src/syntax
 import ./src/trie { Node, Route, route_of }
-import ./src/trim { has_leaf, has_value }
+import ./src/trim { has_leaf, has_value, picks_item }
 import ./src/work { Budget }
 
 // Enough for a thousand ordinary patterns. A unit of work is about one node of a mask, which
@@ -198,7 +198,12 @@ pub fn Mask.trim(self, document: Tree) -> Tree? fails NamesPosition {
     }
   }
 
-  claim if fails { trim.names_a_number(@root) }
+  // It's refused exactly when the mask picks an item of an array that the document really has.
+  claim if fails refusal {
+    picks_item(@root, document, refusal.position)
+  } else {
+    every position: Text { not picks_item(@root, document, position) }
+  }
 
   trim.trim(@root, document)
 }

@@ -22,7 +22,12 @@ NamesPosition is Shown {
 
 // Keeps each value whose own path is in the set, and the objects and arrays that lead to one.
 pub fn trim(node: Node, tree: Tree) -> Tree? fails NamesPosition {
-  claim if succeeds { is_trimmed(node, tree, result) } else { names_a_number(node) }
+  claim if succeeds { is_trimmed(node, tree, result) }
+  claim if succeeds {
+    every position: Text { not picks_item(node, tree, position) }
+  }
+
+  claim if fails refusal { picks_item(node, tree, refusal.position) }
   claim terminates
   decreases (node.size(), 1)
 
@@ -40,7 +45,12 @@ pub fn trim(node: Node, tree: Tree) -> Tree? fails NamesPosition {
 
 fn trim_object(node: Node, object: Tree, names: [Text]) -> Tree? fails NamesPosition {
   proved require node is :split(_) and object is :object(fields) and fields.names == names
-  claim if succeeds { is_trimmed(node, object, result) } else { names_a_number(node) }
+  claim if succeeds { is_trimmed(node, object, result) }
+  claim if succeeds {
+    every position: Text { not picks_item(node, object, position) }
+  }
+
+  claim if fails refusal { picks_item(node, object, refusal.position) }
   claim terminates
   decreases (node.size(), 0)
 
@@ -68,7 +78,12 @@ fn trim_object(node: Node, object: Tree, names: [Text]) -> Tree? fails NamesPosi
 
 fn trim_array(node: Node, items: [Tree]) -> Tree? fails NamesPosition {
   proved require node is :split(_)
-  claim if succeeds { is_trimmed(node, :list(items), result) } else { names_a_number(node) }
+  claim if succeeds { is_trimmed(node, :list(items), result) }
+  claim if succeeds {
+    every position: Text { not picks_item(node, :list(items), position) }
+  }
+
+  claim if fails refusal { picks_item(node, :list(items), refusal.position) }
   claim terminates
   decreases (node.size(), 0)
 
@@ -136,11 +151,18 @@ spec fn is_alike(a: Tree, b: Tree) -> Bool {
   (a, b) is (:object(_), :object(_)) | (:list(_), :list(_)) or a == b
 }
 
-// Whether some key that could be a position is treated differently from the rest, at any level.
-pub spec fn names_a_number(node: Node) -> Bool {
+// Whether the document has an array at a place where `position` is treated differently from the
+// other keys.
+pub spec fn picks_item(node: Node, tree: Tree, position: Text) -> Bool {
   decreases node.size()
 
   if node is :whole(_) { return false }
-  names_a_number(node.others())
-    or any entry in node.named() { is_position(entry.key) or names_a_number(entry.node) }
+  match tree {
+    :object(fields) => any at, name in fields.names {
+      picks_item(node.after(:key(name)), fields.values[at], position)
+    }
+    :list(items) => is_position(position) and node.after(:key(position)) != node.others()
+      or any item in items { picks_item(node.others(), item, position) }
+    else => false
+  }
 }

@@ -40,6 +40,12 @@ test "an array's item can't be picked or hidden by its position" {
   expect "{refusal}" == "the mask names item 1 of an array, where only * can be used"
 }
 
+test "a mask that names a number is only refused where the document has an array" {
+  expect trimmed("a.0, b", `{"a":{"0":1,"1":2},"b":[3],"c":[4]}`) == `{"a":{"0":1},"b":[3]}`
+  expect trimmed("a.0", each(`{"b":[1]}`, `{"a":1}`, `[{"a":[1]}]`)) == none
+  expect trimmed("*.a.0", `[{"a":{}},{"a":[1]}]`) fails NamesPosition { position: "0" }
+}
+
 test "a position is noticed among other keys, and only where it's treated differently" {
   expect trimmed(`"", 0x, 10, 9, a`, "[1]") fails NamesPosition { position: "10" }
   expect trimmed(`"", 0x, a`, "[1]") == none
