@@ -198,6 +198,9 @@ pub fn Mask.trim(self, document: Tree) -> Tree? fails NamesPosition {
     }
   }
 
+  // Each member and item that's wanted is kept once, in its order, and trimmed on its own.
+  claim if succeeds { trim.is_exact(@root, document, result) }
+
   // It's refused exactly when the mask picks an item of an array that the document really has.
   claim if fails refusal {
     picks_item(@root, document, refusal.position)

@@ -5,6 +5,8 @@
 
 must only panic explicitly
 
+part exact
+
 import json { Tree }
 
 import ./trie { Node, Route, is_position }
@@ -23,6 +25,7 @@ NamesPosition is Shown {
 // Keeps each value whose own path is in the set, and the objects and arrays that lead to one.
 pub fn trim(node: Node, tree: Tree) -> Tree? fails NamesPosition {
   claim if succeeds { is_trimmed(node, tree, result) }
+  claim if succeeds { is_exact(node, tree, result) }
   claim if succeeds {
     every position: Text { not picks_item(node, tree, position) }
   }
@@ -32,6 +35,8 @@ pub fn trim(node: Node, tree: Tree) -> Tree? fails NamesPosition {
   decreases (node.size(), 1)
 
   if node is :whole(is_full) {
+    proof whole_is_exact(node, tree)
+
     return if is_full { some(tree) } else { none }
   }
 
@@ -46,6 +51,7 @@ pub fn trim(node: Node, tree: Tree) -> Tree? fails NamesPosition {
 fn trim_object(node: Node, object: Tree, names: [Text]) -> Tree? fails NamesPosition {
   proved require node is :split(_) and object is :object(fields) and fields.names == names
   claim if succeeds { is_trimmed(node, object, result) }
+  claim if succeeds { is_exact(node, object, result) }
   claim if succeeds {
     every position: Text { not picks_item(node, object, position) }
   }
@@ -66,6 +72,9 @@ fn trim_object(node: Node, object: Tree, names: [Text]) -> Tree? fails NamesPosi
       }
     }
 
+    invariant parts(kept).size == wanted_before(node, object, at)
+    invariant every i in 0..at { is_in_place(node, object, kept, i) }
+
     member = object.get(name) else panic("an object has each of its own names")
     if trim(node.child(name), member) is some(value) {
       _ = kept.put(name, value)
@@ -79,6 +88,7 @@ fn trim_object(node: Node, object: Tree, names: [Text]) -> Tree? fails NamesPosi
 fn trim_array(node: Node, items: [Tree]) -> Tree? fails NamesPosition {
   proved require node is :split(_)
   claim if succeeds { is_trimmed(node, :list(items), result) }
+  claim if succeeds { is_exact(node, :list(items), result) }
   claim if succeeds {
     every position: Text { not picks_item(node, :list(items), position) }
   }
@@ -99,6 +109,11 @@ fn trim_array(node: Node, items: [Tree]) -> Tree? fails NamesPosition {
       is_trimmed(node.others(), source, none)
         or any value in kept { is_trimmed(node.others(), source, some(value)) }
     }
+
+    invariant kept.size == wanted_before(node, :list(items), at)
+    invariant every i in 0..at { is_in_place(node, :list(items), :list(kept), i) }
+
+    prove below(node, :list(items), at) == node.others()
 
     if trim(node.others(), item) is some(value) { kept.push(value) }
   }

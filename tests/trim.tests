@@ -30,6 +30,11 @@ test trimmed {
   "$, -pin", `{"p\u0069n":1234}`            => `{}`
 }
 
+test "items keep their order, their repeats and their own members" {
+  items = `[{"b":2,"a":1},{"c":0},{"a":3},{"a":3},{"c":0,"b":4}]`
+  expect trimmed("*.a, *.b", items) == `[{"b":2,"a":1},{"a":3},{"a":3},{"b":4}]`
+}
+
 test "an array's item can't be picked or hidden by its position" {
   expect trimmed(
     each("friends.1", "$, -friends.1"),
