@@ -8,7 +8,7 @@ part src/laws
 
 import json { Tree }
 
-import ./src/document
+import ./src/document { is_readable, is_strict, is_text_of, is_written }
 import ./src/rules
 import ./src/syntax
 import ./src/trie { Node, Route, route_of }
@@ -215,6 +215,22 @@ pub fn Mask.trim(self, document: Tree) -> Tree? fails NamesPosition {
 // of a surrogate pair is refused. To read it as U+FFFD, pass the text through `json.make_strict`.
 pub fn Mask.trim_json(self, source: [u8], options: json.Options = json.Options {}) -> Text?
     fails json.Error | NamesPosition {
+  // What's written is the trimmed form of what was read, so `trim`'s claims hold of the text.
+  claim if succeeds and is_strict(options) {
+    is_readable(source, options) and any tree: Tree {
+      is_text_of(source, options, tree) and @trim(tree) returns kept and is_written(kept, result)
+    }
+  }
+
+  // It's refused only for its text, or for the reason that `trim` would give.
+  claim if is_strict(options) and fails NamesPosition(refusal) {
+    any tree: Tree {
+      is_text_of(source, options, tree) and picks_item(@root, tree, refusal.position)
+    }
+  }
+
+  claim if is_strict(options) { (fails json.Error(_)) == not is_readable(source, options) }
+
   (try @trim(document.read(source, options))).json()
 }
 

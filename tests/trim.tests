@@ -1,5 +1,5 @@
 import fieldmask { Mask, NamesPosition }
-import json { Tree }
+import json { Sample, Tree }
 
 import ./model { Formula }
 
@@ -86,6 +86,25 @@ test "a caller can choose to read half of a pair as U+FFFD" {
 
 test "a string keeps its value, however it's escaped" {
   expect trimmed("$", `["\ud83d\ude00","\\ud83d","\u0000\/\n"]`) == `["😀","\\ud83d","\u0000/\n"]`
+}
+
+test "any value comes through as it was, beside one that's hidden" (sample: Sample, key: Text) {
+  value = sample.tree()
+  document = json.from_members([(key, value), (key + "!", value)])
+  expect Mask.of([:key(key)]).trim_json(json.pretty(document.json()))
+    == json.from_members([(key, value)]).json()
+}
+
+test "the lenient options don't let an unselected leaf through" {
+  lenient = json.Options { allow_comments: true, allow_duplicates: true, keep_deeper_raw: true }
+  mask = Mask.parse("$, -*.pin")
+  expect mask.trim_json(`{"a":{"pin":1},"a":{"pin":2,/* "pin":3 */"pin":4,"b":5,}}`, lenient)
+    == `{"a":{"b":5}}`
+  expect mask.trim_json(`/* \*/"\ud83d"`, lenient) fails json.Error { cause: :invalid, .. }
+  expect mask.trim_json(`{"a":{"pin":1}}`, json.Options {
+    ..lenient,
+    max_depth: 1,
+  }) fails json.Error { .. }
 }
 
 // A document with the keys that the model's formulas name, and one more.
