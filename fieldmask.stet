@@ -157,6 +157,7 @@ pub fn Mask.coverage(self, wanted: Mask) -> Coverage {
   }
 
   claim terminates
+  claim never panics except ["deep recursion"]
 
   if trie.find_missed(@root, wanted.root) is some(path) { :misses(path) } else { :covered }
 }

@@ -23,6 +23,50 @@ pub proof fn same_routes_are_equal(left: Node, right: Node) {
   }
 }
 
+// Whether two nodes have the same paths, leaving out the routes that have a :wildcard.
+pub spec fn agree_on_keys(left: Node, right: Node) -> Bool {
+  every route: Route {
+    if is_all_keys(route) { left.holds(route) == right.holds(route) }
+  }
+}
+
+spec fn is_all_keys(route: Route) -> Bool {
+  :through(step, rest) = route else return true
+  step is :key(_) and is_all_keys(rest)
+}
+
+// There's always a real key that neither node names, which can stand in for a :wildcard.
+pub proof fn keys_are_enough(left: Node, right: Node, route: Route) {
+  require agree_on_keys(left, right)
+  claim left.holds(route) == right.holds(route)
+
+  prove is_all_keys(:end)
+
+  if route is :through(step, rest) {
+    key = if step is :key(named) { named } else { spare_key(left, right) }
+    prove every below: Route {
+      if is_all_keys(below) {
+        left.after(step).holds(below) == right.after(step).holds(below)
+      }
+    } by {
+      prove is_all_keys(:through(:key(key), below))
+      prove left.holds(:through(:key(key), below)) == right.holds(:through(:key(key), below))
+    }
+
+    keys_are_enough(left.after(step), right.after(step), rest)
+  }
+}
+
+spec fn spare_key(left: Node, right: Node) -> Text {
+  claim left.after(:key(result)) == left.others() and right.after(:key(result)) == right.others()
+
+  proof some_number_is_unnamed(left, right)
+
+  numbers = range_list(0, left.named().size + right.named().size + 1)
+  number = numbers.first_where(number => not is_named(left, right, signed_decimal(number))) else 0
+  "{number}"
+}
+
 proof fn same_children(left: Node, right: Node, step: Step) {
   require every route: Route { left.holds(route) == right.holds(route) }
   claim every route: Route {

@@ -3,8 +3,20 @@
 
 part of fieldmask
 
-// Masks that select the same paths are equal. Comparing them is how a path that tells them apart
-// would be found, so this supposes that both comparisons return.
+// Masks that select the same paths are equal. A path here is any keys, however many.
+pub proof fn same_paths_of_any_length_are_equal(a: Mask, b: Mask) {
+  require trie.agree_on_keys(a.root, b.root)
+  claim a == b by {
+    prove every route: Route { a.root.holds(route) == b.root.holds(route) } by {
+      trie.keys_are_enough(a.root, b.root, route)
+    }
+
+    are_equal(a, b)
+  }
+}
+
+// The same, for the paths that `selects` can be asked about. A List has at most 2^48 items, and
+// `coverage` only doesn't return if the path that tells the masks apart wouldn't fit in one.
 pub proof fn same_paths_are_equal(a: Mask, b: Mask) {
   require every path: List<Text> { a.selects(path) == b.selects(path) }
   claim if a.coverage(b) returns _ and b.coverage(a) returns _ { a == b } by {

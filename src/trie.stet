@@ -248,12 +248,16 @@ fn prepend(take key: Text, take path: List<Text>) -> List<Text> {
 // A key that only a wildcard matches. It's a number, which suits an array as well as an object.
 fn unnamed_key(left: Node, right: Node) -> Text {
   claim left.after(:key(result)) == left.others() and right.after(:key(result)) == right.others()
+  claim never panics
 
   for number in 0..=left.named().size + right.named().size {
+    invariant every earlier in 0..number { is_named(left, right, signed_decimal(earlier)) }
+
     key = "{number}"
     if not left.names(key) and not right.names(key) { return key }
   }
 
+  proof some_number_is_unnamed(left, right)
   panic("there are more numbers to try than named keys")
 }
 
@@ -310,4 +314,21 @@ pub spec fn strip(route: Route, prefix: [Step]) -> Route? {
   if prefix.is_empty() { return route }
   :through(step, rest) = route else return none
   if prefix[0] is :wildcard or prefix[0] == step { strip(rest, prefix[1..]) } else { none }
+}
+
+spec fn is_named(left: Node, right: Node, key: [u8]) -> Bool {
+  (any entry in left.named() { entry.key == key })
+    or any entry in right.named() { entry.key == key }
+}
+
+proof fn some_number_is_unnamed(left: Node, right: Node) {
+  spec count = left.named().size + right.named().size
+  claim any number in 0..=count { not is_named(left, right, signed_decimal(number)) }
+
+  numbers = range_list(0, count + 1)
+  keys = (left.named() + right.named()).map(entry => parsed_int(entry.key))
+  if every number in numbers { is_named(left, right, signed_decimal(number)) } {
+    prove every number in numbers { keys.has(some(number)) } by { int_reads_back(number, 0) }
+    pigeonhole(numbers, number => some(number), keys)
+  }
 }

@@ -25,6 +25,11 @@ test "no list of keys covers a wildcard" {
   }
 }
 
+test "a missed wildcard skips the numbers that either mask names" {
+  earlier = Mask.parse("0, 2, 01")
+  expect earlier.coverage(Mask.parse("*, -1, -3")) == :misses(["4"])
+}
+
 test "every key together still misses the root" {
   expect Mask.of([:wildcard]).coverage(Mask.everything()) == :misses([])
 }
