@@ -57,3 +57,9 @@ test "a long key counts for more, and so does everything under it" {
   expect short.can_combine(short, 5) and not short.can_combine(short, 4)
   expect long.can_combine(long, 35) and not long.can_combine(long, 34)
 }
+
+test "every eight steps count for more too, however short they are" {
+  mask = Mask.of(List.filled(8, each(Step.key("k"), Step.wildcard)))
+  nodes = node_count(mask.root)
+  expect not mask.can_combine(mask, nodes) and mask.can_combine(mask, nodes + 2)
+}

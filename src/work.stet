@@ -8,6 +8,12 @@ import ./trie { Node }
 // A long path counts for more, since its keys are copied, compared and printed.
 const path_bytes_per_unit = 64
 
+// A step takes room in a pattern however short its key is, so a unit pays for at most eight.
+const min_step_bytes = 8
+
+// What a step adds to the length of a path. A wildcard counts as an empty key.
+pub fn step_bytes(key: Str) -> Int { max(key.size + 1, min_step_bytes) }
+
 pub type Budget { units: Size }
 
 pub fn Budget.new(units: Size) -> Budget { Budget { units } }
@@ -27,8 +33,10 @@ fn Budget.pay_below(edit self, left: Node, right: Node, path_bytes: Int) -> Bool
 
   for key in trie.keys_of_both(left, right) {
     // allow(deep-input): It goes no deeper than the longest pattern in either node.
-    if not @pay_below(left.child(key), right.child(key), path_bytes + key.size + 1) { return false }
+    if not @pay_below(left.child(key), right.child(key), path_bytes + step_bytes(key)) {
+      return false
+    }
   }
 
-  @pay_below(left.others(), right.others(), path_bytes + 1)
+  @pay_below(left.others(), right.others(), path_bytes + step_bytes(""))
 }

@@ -14,7 +14,27 @@ fn check<E: Copy>(job: Str, is_right: concurrent fn() -> Bool fails E) {
 
 fn joined(count: Size, item: fn(Int) -> Text) -> Text { List.filled_by(count, item).join(",") }
 
+// Each row has every column but one, so this has about `width` squared nodes, and prints them all.
+fn grid(prefix: Str, width: Size) -> Text {
+  joined(width, n => "{prefix}*.c{n}") + "," + joined(width, n => "-{prefix}r{n}.c{n}")
+}
+
+// The widest grid that's accepted.
+fn widest_grid(prefix: Str) -> Mask {
+  var width = 400
+  loop {
+    width -= 5
+    return Mask.parse(grid(prefix, width)) catch :too_complex(_) { continue }
+  }
+}
+
 fn main() {
+  for depth in [0, 5, 50, 98] {
+    check("printing the widest grid under {depth} wildcards", () => {
+      widest_grid("*.".repeat(depth)).text().size > 50_000
+    })
+  }
+
   arrays = "[" + joined(100_000, _ => "[1]") + "]"
   check("trimming many arrays, with a long key that's almost a number", () => {
     Mask.parse("*." + "1".repeat(2_000_000) + "x").trim_json(arrays) is none
