@@ -61,7 +61,7 @@ pub fn Mask.parse(
   max_work: Size = default_max_work,
 ) -> Mask fails ParseError {
   var budget = Budget.new(max_work)
-  root = rules.to_node(syntax.parse_rules(text, max_depth), edit budget)
+  root = rules.to_node(syntax.parse_rules(text, max_depth, max_work), edit budget)
   Mask { root: root else fail :too_complex(max_work) }
 }
 

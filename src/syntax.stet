@@ -11,6 +11,7 @@ import scan { Scanner }
 
 import ./rules { Rule }
 import ./trie { Step }
+import ./work { Budget, key_size }
 
 // Any other key has to be quoted. Otherwise an exception in another syntax, such as `-photos[0]`,
 // or with a dash that only looks like ours, would be read as an odd key and hide nothing.
@@ -29,14 +30,16 @@ ParseError is Shown {
   }
 }
 
-pub fn parse_rules(text: Str, max_depth: Size) -> List<Rule> fails ParseError {
+// Each rule is paid for as it's read, since a list of them takes far more memory than their text.
+pub fn parse_rules(text: Str, max_depth: Size, max_work: Size) -> List<Rule> fails ParseError {
   claim if succeeds {
     every rule in result { rule.pattern.size <= max_depth }
   }
 
+  claim if succeeds { is_within(result, max_work) }
   claim terminates
 
-  var input = scan.new(text), parsed = List<Rule>()
+  var input = scan.new(text), parsed = List<Rule>(), budget = Budget.new(max_work)
   first = input.skip_to_token() else return parsed
 
   // This would select nothing, though its author almost certainly means "everything but".
@@ -47,8 +50,13 @@ pub fn parse_rules(text: Str, max_depth: Size) -> List<Rule> fails ParseError {
   loop {
     decreases input.remaining()
 
+    // This bounds what's held on the way to a refusal too.
+    invariant is_within(parsed, max_work - budget.units)
+
     is_exception = input.eat_token("-")
-    parsed.push(Rule { is_exception, pattern: read_pattern(edit input, max_depth) })
+    pattern = read_pattern(edit input, max_depth)
+    if not budget.pay_for_pattern(pattern) { fail :too_complex(max_work) }
+    parsed.push(Rule { is_exception, pattern })
     if input.skip_to_token() is none { return parsed }
     if not input.eat(",") { fail expected(input, "a comma") }
   }
@@ -103,7 +111,8 @@ fn read_quoted_key(edit input: Scanner) -> Text fails ParseError {
     fail :malformed(start, "a key without half of a surrogate pair")
   }
 
-  key
+  // A key that had an escape comes with spare room, which a copy leaves behind.
+  copy key
 }
 
 fn expected(input: Scanner, what: Str) -> ParseError { :malformed(input.offset(), what) }
@@ -122,4 +131,13 @@ fn step_text(step: Step) -> Text {
   :key(key) = step else return "*"
   is_bare = not key.is_empty() and key[0] != '-' and key.bytes.all(byte => bare_key_bytes.has(byte))
   if is_bare { key } else { json.quote(key) }
+}
+
+// The rest is only for proofs.
+
+// For each unit of work, there's at most one rule, eight steps and 64 bytes of keys.
+spec fn is_within(written: [Rule], units: Int) -> Bool {
+  written.size <= units
+    and written.sum(rule => rule.pattern.size) <= 8 * units
+    and written.sum(rule => rule.pattern.sum(step => key_size(step))) <= 64 * units
 }

@@ -3,7 +3,7 @@
 // Wildcards multiply: joining `x.*.*.end`, `*.x.*.end` and `*.*.x.end` needs a node for each mix of
 // x and other keys. So a few dozen short patterns could otherwise fill memory.
 
-import ./trie { Node }
+import ./trie { Node, Step }
 
 // A long path counts for more, since its keys are copied, compared and printed.
 const path_bytes_per_unit = 64
@@ -14,9 +14,24 @@ const min_step_bytes = 8
 // What a step adds to the length of a path. A wildcard counts as an empty key.
 pub fn step_bytes(key: Str) -> Int { max(key.size + 1, min_step_bytes) }
 
-pub type Budget { units: Size }
+pub type Budget { pub readonly units: Size }
 
 pub fn Budget.new(units: Size) -> Budget { Budget { units } }
+
+// Pays to keep a pattern, which costs the same as the node that it leads to.
+pub fn Budget.pay_for_pattern(edit self, pattern: [Step]) -> Bool {
+  claim if result { pattern.size < 8 * (old @units - @units) }
+  claim if result {
+    pattern.sum(step => key_size(step)) < 64 * (old @units - @units)
+  }
+
+  @pay_for_place(pattern.sum(step => step_bytes(if step is :key(key) { key } else { "" })))
+}
+
+fn Budget.pay_for_place(edit self, path_bytes: Int) -> Bool {
+  @units = Size.of(@units - 1 - path_bytes / path_bytes_per_unit) else return false
+  true
+}
 
 // Pays for each place at which the nodes would be compared, and returns false as soon as the budget
 // runs out. Parts that would be shared are paid for too, since `==` and printing still walk them.
@@ -28,7 +43,7 @@ fn Budget.pay_below(edit self, left: Node, right: Node, path_bytes: Int) -> Bool
   claim terminates
   decreases left.size() + right.size()
 
-  @units = Size.of(@units - 1 - path_bytes / path_bytes_per_unit) else return false
+  if not @pay_for_place(path_bytes) { return false }
   if left is :whole(_) and right is :whole(_) { return true }
 
   for key in trie.keys_of_both(left, right) {
@@ -39,4 +54,10 @@ fn Budget.pay_below(edit self, left: Node, right: Node, path_bytes: Int) -> Bool
   }
 
   @pay_below(left.others(), right.others(), path_bytes + step_bytes(""))
+}
+
+// The rest is only for proofs.
+
+pub spec fn key_size(step: Step) -> Int {
+  if step is :key(key) { key.size } else { 0 }
 }

@@ -7,9 +7,12 @@ data Wrong { job: Text }
 
 fn check<E: Copy>(job: Str, is_right: concurrent fn() -> Bool fails E) {
   Console.print(job)
+  start = Clock.monotonic()
   if not tasks.isolated(limits: Limits { cpu: :total(5s), memory: 64 << 20 }, is_right) {
     fail Wrong { job }
   }
+
+  Console.print("  {Clock.monotonic() - start}")
 }
 
 fn joined(count: Size, item: fn(Int) -> Text) -> Text { List.filled_by(count, item).join(",") }
@@ -28,7 +31,20 @@ fn widest_grid(prefix: Str) -> Mask {
   }
 }
 
+fn is_too_complex(text: Str) -> Bool {
+  _ = Mask.parse(text) catch e { return e is :too_complex(_) }
+  false
+}
+
 fn main() {
+  for steps in [1, 7, 8, 100] {
+    for step in ["a", "*", `"\n"`, "k".repeat(62)] {
+      rule = ",-" + List.filled(steps, step).join(".")
+      text = "$" + rule.repeat(20_000_000 / rule.size)
+      check("reading 20 MB of patterns with {steps} steps like {step}", () => is_too_complex(text))
+    }
+  }
+
   for depth in [0, 5, 50, 98] {
     check("printing the widest grid under {depth} wildcards", () => {
       widest_grid("*.".repeat(depth)).text().size > 50_000

@@ -80,6 +80,13 @@ test "patterns that would multiply are refused" {
   expect Mask.parse(bomb.join(",")) fails :too_complex(100_000)
 }
 
+test "reading stops as soon as the patterns cost too much" {
+  expect Mask.parse("a, b, c, ?", max_work: 3) fails :malformed(9, _)
+  expect Mask.parse("a, b, c, d, ?", max_work: 3) fails :too_complex(3)
+  expect Mask.parse("k".repeat(190), max_work: 3) succeeds
+  expect Mask.parse("k".repeat(191), max_work: 3) fails :too_complex(3)
+}
+
 test "a thousand ordinary patterns are within the limits" {
   mask = Mask.parse(List.filled_by(1000, at => "users.user{at}.profile.name").join(","))
   expect mask.selects(["users", "user999", "profile", "name"])
