@@ -29,5 +29,6 @@
 - `*` doesn't select the document itself, so it doesn't cover `$`. The same goes for `a.*` and `a`.
 - Where any key would do, a missed path has the lowest number that neither mask names there.
 - Equal masks print the same, with a wildcard first and then keys in byte order. The printed text
-  isn't always the shortest, and reading it back may take more work than the original text did.
+  isn't always the shortest. Patterns in that order cost only what the mask itself does, so a long
+  text can be accepted in that order and refused in another.
 - Any key that's all digits counts as a position. It's refused even if the array is empty or shorter.

@@ -62,6 +62,8 @@ Wildcards multiply, so a few dozen short patterns can describe a mask that would
 - `max_work` is 100,000 units, each about one node of a mask. That's enough for a thousand ordinary patterns.
 - `max_depth` is 100 steps in a pattern.
 
+A mask's printed text can be much longer than the text that it came from, but it reads back under the same limits. So does the result of combining two masks, if `can_combine` allowed it with that `max_work` and neither is deeper than `max_depth`. A larger mask needs larger limits.
+
 The other calls on masks have no limit. Combining or comparing two takes at worst the product of their sizes, so if strangers chose both, or you keep joining their requests, ask `can_combine` first. A mask that you build hundreds of thousands of levels deep overflows the stack.
 
 `trim_json` takes `json.Options`. By default it refuses a document that repeats a key or is more than 100 levels deep. It always refuses one with half of a surrogate pair, such as a lone `\ud83d`, which it would otherwise have to change. To accept that and read it as U+FFFD, pass the text through `json.make_strict` first.

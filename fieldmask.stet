@@ -60,8 +60,11 @@ pub fn Mask.parse(
   max_depth: Size = default_max_depth,
   max_work: Size = default_max_work,
 ) -> Mask fails ParseError {
-  var budget = Budget.new(max_work)
-  root = rules.to_node(syntax.parse_rules(text, max_depth, max_work), edit budget)
+  written = syntax.parse_rules(text, max_depth, max_work)
+  var budget = Budget.new(max_work), second_budget = Budget.new(max_work)
+
+  // A printed mask can be far longer than the text that it came from, and has to read back.
+  root = rules.to_node(written, edit budget) else rules.ordered_to_node(written, edit second_budget)
   Mask { root: root else fail :too_complex(max_work) }
 }
 
@@ -72,8 +75,8 @@ pub fn parse_pattern(text: Str, max_depth: Size = default_max_depth) -> List<Ste
   syntax.parse_pattern(text, max_depth)
 }
 
-// A mask prints as patterns that `parse` reads back, if its limits allow. Equal masks print the
-// same.
+// A mask prints as patterns that `parse` reads back, under any limits that it was read with. Equal
+// masks print the same.
 pub Mask is Shown {
   fn text(self) -> Text { syntax.rules_text(rules.of_node(@root)) }
 }

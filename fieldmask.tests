@@ -63,3 +63,14 @@ test "every eight steps count for more too, however short they are" {
   nodes = node_count(mask.root)
   expect not mask.can_combine(mask, nodes) and mask.can_combine(mask, nodes + 2)
 }
+
+test "a printed mask needs one unit of work for each of its nodes" (formula: Formula) {
+  mask = formula.mask()
+  nodes = node_count(mask.root)
+  expect Mask.parse("{mask}", max_work: nodes) == mask
+
+  // A single pattern is only charged for being read.
+  if "{mask}".contains(",") {
+    expect Mask.parse("{mask}", max_work: nodes - 1) fails :too_complex(_)
+  }
+}

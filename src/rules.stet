@@ -1,8 +1,10 @@
 // A list of rules is how a mask is written down. Each rule selects or excepts all that its pattern
 // matches, and the last one that matches a path decides.
 
-import ./trie { Node, Operation, Route, Step }
-import ./work { Budget }
+part ordered
+
+import ./trie { Entry, Node, Operation, Route, Step }
+import ./work { Budget, step_bytes }
 
 pub data Rule { is_exception: Bool, pattern: List<Step> }
 
@@ -106,7 +108,8 @@ fn rules_between(start: Node?, goal: Node) -> List<Rule> {
     }
 
     key = entry.key
-    append_under(edit rules, :key(key), rules_between(after_wildcard(base, goal, key), entry.node))
+    inherited = after_wildcard(base, for_others, goal.others(), key)
+    append_under(edit rules, :key(key), rules_between(inherited, entry.node))
   }
 
   rules
@@ -121,10 +124,10 @@ fn can_build_on(start: Node, goal: Node) -> Bool {
 }
 
 // What's under `key` once the wildcard's rules have been applied to `base`, if that's a node that
-// we already have.
-fn after_wildcard(base: Node, goal: Node, key: Str) -> Node? {
-  if not base.names(key) { return goal.others() }
-  if base.others() == goal.others() { base.child(key) } else { none }
+// we already have. `others` is what they made of the keys that `base` doesn't name.
+fn after_wildcard(base: Node, for_others: [Rule], others: Node, key: Str) -> Node? {
+  if not base.names(key) { return others }
+  if for_others.is_empty() { base.child(key) } else { none }
 }
 
 fn append_under(edit rules: List<Rule>, step: Step, inner: [Rule]) {

@@ -20,3 +20,11 @@ test "rules that cost more than the budget give no node" {
   expect to_node(rules, edit enough) is not none
   expect to_node(rules, edit too_little) is none
 }
+
+test "rules are read in order, or else not at all" (written: List<(Bool, Pattern)>) {
+  var budget = Budget.new(1_000_000)
+  rules = written.map(((is_exception, pattern)) => Rule { is_exception, pattern: steps(pattern) })
+  node = try to_node(rules, edit budget)
+  expect ordered_to_node(of_node(node), edit budget) == node
+  if ordered_to_node(rules, edit budget) is some(ordered) { expect ordered == node }
+}

@@ -73,7 +73,7 @@ fn is_number(key: Str) -> Bool {
   not key.is_empty() and key.bytes.all(byte => byte.is_digit())
 }
 
-fn Node.keys(self) -> List<Str> { @named().map(entry => entry.key[..]) }
+pub fn Node.keys(self) -> List<Str> { @named().map(entry => entry.key[..]) }
 
 pub fn Node.names(self, key: Str) -> Bool { @find(key) is not none }
 

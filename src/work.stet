@@ -28,7 +28,8 @@ pub fn Budget.pay_for_pattern(edit self, pattern: [Step]) -> Bool {
   @pay_for_place(pattern.sum(step => step_bytes(if step is :key(key) { key } else { "" })))
 }
 
-fn Budget.pay_for_place(edit self, path_bytes: Int) -> Bool {
+// Pays for one node, at the end of a path of this length.
+pub fn Budget.pay_for_place(edit self, path_bytes: Size) -> Bool {
   @units = Size.of(@units - 1 - path_bytes / path_bytes_per_unit) else return false
   true
 }
@@ -39,7 +40,13 @@ pub fn Budget.pay_to_combine(edit self, left: Node, right: Node) -> Bool {
   @pay_below(left, right, 0)
 }
 
-fn Budget.pay_below(edit self, left: Node, right: Node, path_bytes: Int) -> Bool {
+// Pays for a node and all that's under it.
+pub fn Budget.pay_for_node(edit self, node: Node, path_bytes: Size) -> Bool {
+  @pay_below(node, :whole(false), path_bytes)
+}
+
+fn Budget.pay_below(edit self, left: Node, right: Node, path_bytes: Size) -> Bool {
+  claim @units <= old @units
   claim terminates
   decreases left.size() + right.size()
 

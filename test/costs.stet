@@ -17,6 +17,11 @@ fn check<E: Copy>(job: Str, is_right: concurrent fn() -> Bool fails E) {
 
 fn joined(count: Size, item: fn(Int) -> Text) -> Text { List.filled_by(count, item).join(",") }
 
+// Patterns that differ in a number, in the order in which they'd be printed.
+fn in_order(count: Size, before: Str, after: Str = "") -> Text {
+  joined(count, n => "{before}{n.zero_pad(5)}{after}")
+}
+
 // Each row has every column but one, so this has about `width` squared nodes, and prints them all.
 fn grid(prefix: Str, width: Size) -> Text {
   joined(width, n => "{prefix}*.c{n}") + "," + joined(width, n => "-{prefix}r{n}.c{n}")
@@ -46,10 +51,30 @@ fn main() {
   }
 
   for depth in [0, 5, 50, 98] {
-    check("printing the widest grid under {depth} wildcards", () => {
-      widest_grid("*.".repeat(depth)).text().size > 50_000
+    check("printing and reading back the widest grid under {depth} wildcards", () => {
+      mask = widest_grid("*.".repeat(depth))
+      printed = "{mask}"
+      printed.size > 50_000 and Mask.parse(printed) == mask
     })
   }
+
+  check("reading as many patterns as can be held", () => {
+    mask = Mask.parse(in_order(99_000, "a.a.a.a.a.a.k"))
+    mask.covers(Mask.parse("a.a.a.a.a.a.k98999"))
+  })
+
+  check("reading keys in order that each inherit a wide wildcard", () => {
+    is_too_complex(in_order(40_000, "*.c") + "," + in_order(40_000, "r", ".x"))
+  })
+
+  check("printing many keys beside a wide wildcard", () => {
+    wide = in_order(30_000, "*.*.c") + "," + in_order(30_000, "*.r")
+    x = Mask.parse("x")
+
+    // What's under x is equal to what it inherits, but isn't shared with it.
+    twin = Mask.parse(wide).intersection(x).union(Mask.parse("x.y"))
+    Mask.parse(wide).difference(x).union(twin).text().ends_with(", x.y")
+  })
 
   arrays = "[" + joined(100_000, _ => "[1]") + "]"
   check("trimming many arrays, with a long key that's almost a number", () => {
