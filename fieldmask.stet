@@ -60,6 +60,15 @@ pub fn Mask.parse(
   max_depth: Size = default_max_depth,
   max_work: Size = default_max_work,
 ) -> Mask fails ParseError {
+  claim if succeeds {
+    syntax.parse_rules(text, max_depth, max_work) returns read and every path: List<Text> {
+      result.selects(path) == (rules.verdict(read, route_of(path)) is :selected)
+    }
+  }
+
+  claim terminates
+  claim never panics except ["deep recursion", "deep values"]
+
   written = syntax.parse_rules(text, max_depth, max_work)
   var budget = Budget.new(max_work), second_budget = Budget.new(max_work)
 
@@ -72,13 +81,21 @@ pub fn Mask.parse(
 // don't splice it into this text, but add a `:key` to the result.
 pub fn parse_pattern(text: Str, max_depth: Size = default_max_depth) -> List<Step>
     fails ParseError {
+  claim terminates
+  claim never panics
+
   syntax.parse_pattern(text, max_depth)
 }
 
 // A mask prints as patterns that `parse` reads back, under any limits that it was read with. Equal
 // masks print the same.
 pub Mask is Shown {
-  fn text(self) -> Text { syntax.rules_text(rules.of_node(@root)) }
+  fn text(self) -> Text {
+    claim terminates
+    claim never panics except ["deep recursion", "deep values"]
+
+    syntax.rules_text(rules.of_node(@root))
+  }
 }
 
 // Writes a path as a pattern that matches it, such as `links."example.com".title`.
@@ -174,6 +191,9 @@ pub fn Mask.covers(self, wanted: Mask) -> Bool {
 // Whether joining, intersecting, subtracting or comparing these masks takes at most `max_work`. At
 // worst it takes the product of their sizes, so ask first if strangers chose both of them.
 pub fn Mask.can_combine(self, other: Mask, max_work: Size = default_max_work) -> Bool {
+  claim terminates
+  claim never panics except ["deep recursion"]
+
   var budget = Budget.new(max_work)
   budget.pay_to_combine(@root, other.root)
 }
@@ -212,6 +232,9 @@ pub fn Mask.trim(self, document: Tree) -> Tree? fails NamesPosition {
     every position: Text { not picks_item(@root, document, position) }
   }
 
+  claim terminates
+  claim never panics except ["deep recursion"]
+
   trim.trim(@root, document)
 }
 
@@ -234,6 +257,9 @@ pub fn Mask.trim_json(self, source: [u8], options: json.Options = json.Options {
   }
 
   claim if is_strict(options) { (fails json.Error(_)) == not is_readable(source, options) }
+
+  claim terminates
+  claim never panics except ["deep recursion"]
 
   (try @trim(document.read(source, options))).json()
 }

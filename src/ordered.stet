@@ -15,7 +15,7 @@ pub fn ordered_to_node(rules: [Rule], edit budget: Budget) -> Node? {
   read_level(some(:whole(false)), rules, Place { depth: 0, path_bytes: 0 }, edit budget)
 }
 
-data Place { depth: Size, path_bytes: Size }
+data Place { depth: Int, path_bytes: PathBytes } where 0 <= depth <= path_bytes
 
 fn Place.after(self, key: Str) -> Place {
   Place { depth: @depth + 1, path_bytes: @path_bytes + step_bytes(key) }
@@ -116,8 +116,8 @@ fn read_children(base: Node, rules: [Rule], place: Place, edit budget: Budget) -
 }
 
 // Where the run of rules that starts at `start`, and has `step` at this depth, ends.
-fn run_end(rules: [Rule], start: Int, depth: Size, step: Step) -> Int {
-  require 0 <= start <= rules.size
+fn run_end(rules: [Rule], start: Int, depth: Int, step: Step) -> Int {
+  require 0 <= start <= rules.size, depth >= 0
   claim start <= result <= rules.size
   claim every route: Route {
     verdict_below(rules[..result], depth, route)
@@ -136,7 +136,7 @@ fn run_end(rules: [Rule], start: Int, depth: Size, step: Step) -> Int {
 }
 
 // The keys that `base` names, or that a rule has at this depth, each once and in order.
-fn keys_at(base: Node, rules: [Rule], depth: Size) -> List<Str> {
+fn keys_at(base: Node, rules: [Rule], depth: Int) -> List<Str> {
   claim every j in 0..result.size {
     every i in 0..j { result[i] < result[j] }
   }

@@ -4,7 +4,7 @@
 part ordered
 
 import ./trie { Entry, Node, Operation, Route, Step }
-import ./work { Budget, step_bytes }
+import ./work { Budget, PathBytes, step_bytes }
 
 pub data Rule { is_exception: Bool, pattern: List<Step> }
 

@@ -153,6 +153,7 @@ pub fn combine(operation: Operation, left: Node, right: Node) -> Node {
   }
 
   claim terminates
+  claim never panics except ["deep recursion", "deep values"]
   decreases left.size() + right.size()
 
   if shortcut(operation, left, right) is some(node) { return node }

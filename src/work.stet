@@ -11,6 +11,8 @@ const path_bytes_per_unit = 64
 // A step takes room in a pattern however short its key is, so a unit pays for at most eight.
 const min_step_bytes = 8
 
+pub type PathBytes = Int where it >= 0
+
 // What a step adds to the length of a path. A wildcard counts as an empty key.
 pub fn step_bytes(key: Str) -> Int { max(key.size + 1, min_step_bytes) }
 
@@ -25,11 +27,12 @@ pub fn Budget.pay_for_pattern(edit self, pattern: [Step]) -> Bool {
     pattern.sum(step => key_size(step)) < 64 * (old @units - @units)
   }
 
-  @pay_for_place(pattern.sum(step => step_bytes(if step is :key(key) { key } else { "" })))
+  total = pattern.sum(step => i128(step_bytes(if step is :key(key) { key } else { "" })))
+  PathBytes.of(total) is some(path_bytes) and @pay_for_place(path_bytes)
 }
 
 // Pays for one node, at the end of a path of this length.
-pub fn Budget.pay_for_place(edit self, path_bytes: Size) -> Bool {
+pub fn Budget.pay_for_place(edit self, path_bytes: PathBytes) -> Bool {
   @units = Size.of(@units - 1 - path_bytes / path_bytes_per_unit) else return false
   true
 }
@@ -41,11 +44,11 @@ pub fn Budget.pay_to_combine(edit self, left: Node, right: Node) -> Bool {
 }
 
 // Pays for a node and all that's under it.
-pub fn Budget.pay_for_node(edit self, node: Node, path_bytes: Size) -> Bool {
+pub fn Budget.pay_for_node(edit self, node: Node, path_bytes: PathBytes) -> Bool {
   @pay_below(node, :whole(false), path_bytes)
 }
 
-fn Budget.pay_below(edit self, left: Node, right: Node, path_bytes: Size) -> Bool {
+fn Budget.pay_below(edit self, left: Node, right: Node, path_bytes: PathBytes) -> Bool {
   claim @units <= old @units
   claim terminates
   decreases left.size() + right.size()

@@ -68,7 +68,7 @@ fn main() {
   })
 
   check("printing many keys beside a wide wildcard", () => {
-    wide = in_order(30_000, "*.*.c") + "," + in_order(30_000, "*.r")
+    wide = in_order(49_000, "*.*.c") + "," + in_order(49_000, "*.r")
     x = Mask.parse("x")
 
     // What's under x is equal to what it inherits, but isn't shared with it.
