@@ -1,4 +1,4 @@
-import ./tests/model { Formula }
+import ./tests/model { Formula, Pattern, steps }
 
 test "a pattern selects what it matches and everything under that, but nothing above it" {
   names = Mask.of([:key("friends"), :wildcard, :key("name")])
@@ -41,8 +41,8 @@ test "the work that's allowed bounds a result's size" (x: Formula, y: Formula, m
 test "small requests that would multiply are noticed as they pile up" {
   var seen = Mask.nothing(), joined = 0
   for level in 0..40 {
-    steps = List.filled_by(40, at => if at == level { Step.key("x") } else { Step.wildcard })
-    request = Mask.of(steps + [:key("end{level}")])
+    pattern = List.filled_by(40, at => if at == level { Step.key("x") } else { Step.wildcard })
+    request = Mask.of(pattern + [:key("end{level}")])
     if not seen.can_combine(request, 2000) { break }
     seen = seen.union(request)
     joined += 1
@@ -73,4 +73,25 @@ test "a printed mask needs one unit of work for each of its nodes" (formula: For
   if "{mask}".contains(",") {
     expect Mask.parse("{mask}", max_work: nodes - 1) fails :too_complex(_)
   }
+}
+
+fn depth(node: Node) -> Int {
+  if node is :whole(_) { return 0 }
+  1 + max(depth(node.others()), node.named().map(entry => depth(entry.node)).max() else 0)
+}
+
+test "a mask that's read is within both of its limits" (
+  written: List<(Bool, Pattern)>,
+  max_work: u8,
+) {
+  text = "c"
+    + written
+      .map(((is_exception, pattern)) => {
+        (if is_exception { ",-" } else { "," }) + syntax.pattern_text(steps(pattern))
+      })
+      .join("")
+
+  mask = Mask.parse(text, max_depth: 3, max_work: max_work) catch :too_complex(_) { return }
+  expect depth(mask.root) <= 3
+  expect written.is_empty() or node_count(mask.root) <= max_work
 }
