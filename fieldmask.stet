@@ -69,11 +69,7 @@ pub fn Mask.parse(
   claim terminates
   claim never panics except ["deep recursion", "deep values"]
 
-  written = syntax.parse_rules(text, max_depth, max_work)
-  var budget = Budget.new(max_work), second_budget = Budget.new(max_work)
-
-  // A printed mask can be far longer than the text that it came from, and has to read back.
-  root = rules.to_node(written, edit budget) else rules.ordered_to_node(written, edit second_budget)
+  root = rules.to_node_within(syntax.parse_rules(text, max_depth, max_work), max_work)
   Mask { root: root else fail :too_complex(max_work) }
 }
 

@@ -5,7 +5,7 @@
 part of rules
 
 // Returns the paths that the rules select, or none if they're out of order or the budget runs out.
-pub fn ordered_to_node(rules: [Rule], edit budget: Budget) -> Node? {
+fn ordered_to_node(rules: [Rule], edit budget: Budget) -> Node? {
   claim if result is some(node) {
     every route: Route { node.holds(route) == (verdict(rules, route) is :selected) }
   }
@@ -92,7 +92,7 @@ fn read_children(base: Node, rules: [Rule], place: Place, edit budget: Budget) -
     }
 
     end = run_end(rules, done, depth, :key(key))
-    inherited = after_wildcard(base, for_others, others, key)
+    inherited = after_wildcard(base, not for_others.is_empty(), others, key)
     node = try read_level(inherited, rules[done..end], place.after(key), edit budget)
     named.push(Entry { key, node })
     done = end
@@ -145,7 +145,8 @@ fn keys_at(base: Node, rules: [Rule], depth: Int) -> List<Str> {
 
   var keys = base.keys()
   for rule in rules {
-    if rule.pattern.get(depth) is some(:key(key)) { keys.push(key) }
+    // This list is held while the levels below are read, so a run of rules only adds to it once.
+    if rule.pattern.get(depth) is some(:key(key)) and keys.last() != key { keys.push(key) }
   }
 
   keys.sort()

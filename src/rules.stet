@@ -8,8 +8,24 @@ import ./work { Budget, PathBytes, step_bytes }
 
 pub data Rule { is_exception: Bool, pattern: List<Step> }
 
+// Returns the paths that the rules select, or none if that takes too much work. What's returned can
+// be printed and read back within the same limit.
+pub fn to_node_within(rules: [Rule], max_work: Size) -> Node? {
+  claim if result is some(node) {
+    every route: Route { node.holds(route) == (verdict(rules, route) is :selected) }
+  }
+
+  var merging = Budget.for_merging(max_work), budget = Budget.new(max_work)
+
+  // A printed mask can be far longer than the text that it came from, and too costly to merge.
+  node = to_node(rules, edit merging) else return ordered_to_node(rules, edit budget)
+
+  // This is what reading it back in order would cost. A single pattern just prints as itself.
+  if rules.size <= 1 or budget.pay_for_node(node, 0) { node } else { none }
+}
+
 // Returns the paths that the rules select, or none if the budget runs out.
-pub fn to_node(rules: [Rule], edit budget: Budget) -> Node? {
+fn to_node(rules: [Rule], edit budget: Budget) -> Node? {
   claim if result is some(node) {
     every route: Route { node.holds(route) == (verdict(rules, route) is :selected) }
   }
@@ -93,6 +109,8 @@ fn rules_between(start: Node?, goal: Node) -> List<Rule> {
 
   // allow(deep-input): It goes no deeper than the longest pattern in the node.
   for_others = rules_between(base.others(), goal.others())
+  has_wildcard = not for_others.is_empty()
+  spec wildcard_rules = for_others
   append_under(edit rules, :wildcard, for_others)
   for at, entry in goal.named() {
     invariant verdict(rules, :end).leads(start, goal, :end)
@@ -100,7 +118,7 @@ fn rules_between(start: Node?, goal: Node) -> List<Rule> {
       every rest: Route {
         if step is :key(key) and goal.named()[at..].any(later => later.key == key) {
           verdict(rules, :through(step, rest)).gives(start, :through(step, rest))
-            == verdict(for_others, rest).gives(base.after(step), rest)
+            == verdict(wildcard_rules, rest).gives(base.after(step), rest)
         } else {
           verdict(rules, :through(step, rest)).leads(start, goal, :through(step, rest))
         }
@@ -108,7 +126,7 @@ fn rules_between(start: Node?, goal: Node) -> List<Rule> {
     }
 
     key = entry.key
-    inherited = after_wildcard(base, for_others, goal.others(), key)
+    inherited = after_wildcard(base, has_wildcard, goal.others(), key)
     append_under(edit rules, :key(key), rules_between(inherited, entry.node))
   }
 
@@ -123,19 +141,24 @@ fn can_build_on(start: Node, goal: Node) -> Bool {
     and start.named().all(entry => goal.names(entry.key))
 }
 
-// What's under `key` once the wildcard's rules have been applied to `base`, if that's a node that
-// we already have. `others` is what they made of the keys that `base` doesn't name.
-fn after_wildcard(base: Node, for_others: [Rule], others: Node, key: Str) -> Node? {
+// What's under `key` once any rules for the wildcard have been applied to `base`, if that's a node
+// that we already have. `others` is what they made of the keys that `base` doesn't name.
+fn after_wildcard(base: Node, has_wildcard: Bool, others: Node, key: Str) -> Node? {
   if not base.names(key) { return others }
-  if for_others.is_empty() { base.child(key) } else { none }
+  if has_wildcard { none } else { base.child(key) }
 }
 
-fn append_under(edit rules: List<Rule>, step: Step, inner: [Rule]) {
+// Changes the rules in place, since copying them would hold a large mask's patterns twice over.
+fn append_under(edit rules: List<Rule>, step: Step, take inner: List<Rule>) {
   claim every route: Route {
-    verdict(rules, route) == verdict(old rules, route).then(verdict_under(step, inner, route))
+    verdict(rules, route) == verdict(old rules, route).then(verdict_under(step, old inner, route))
   }
 
-  for rule in inner { rules.push(Rule { ..rule, pattern: [step] + rule.pattern }) }
+  for rule in take inner {
+    var moved = rule
+    moved.pattern.insert(0, step)
+    rules.push(moved)
+  }
 }
 
 // The rest is only for proofs.

@@ -16,9 +16,16 @@ pub type PathBytes = Int where it >= 0
 // What a step adds to the length of a path. A wildcard counts as an empty key.
 pub fn step_bytes(key: Str) -> Int { max(key.size + 1, min_step_bytes) }
 
-pub type Budget { pub readonly units: Size }
+pub type Budget { pub readonly units: Size, pads_steps: Bool }
 
-pub fn Budget.new(units: Size) -> Budget { Budget { units } }
+pub fn Budget.new(units: Size) -> Budget { Budget { units, pads_steps: true } }
+
+// For the nodes on the way to a mask. They're never printed, so a short step needn't count as more.
+pub fn Budget.for_merging(units: Size) -> Budget { Budget { units, pads_steps: false } }
+
+fn Budget.step_bytes(self, key: Str) -> Int {
+  if @pads_steps { step_bytes(key) } else { key.size + 1 }
+}
 
 // Pays to keep a pattern, which costs the same as the node that it leads to.
 pub fn Budget.pay_for_pattern(edit self, pattern: [Step]) -> Bool {
@@ -58,12 +65,12 @@ fn Budget.pay_below(edit self, left: Node, right: Node, path_bytes: PathBytes) -
 
   for key in trie.keys_of_both(left, right) {
     // allow(deep-input): It goes no deeper than the longest pattern in either node.
-    if not @pay_below(left.child(key), right.child(key), path_bytes + step_bytes(key)) {
+    if not @pay_below(left.child(key), right.child(key), path_bytes + @step_bytes(key)) {
       return false
     }
   }
 
-  @pay_below(left.others(), right.others(), path_bytes + step_bytes(""))
+  @pay_below(left.others(), right.others(), path_bytes + @step_bytes(""))
 }
 
 // The rest is only for proofs.

@@ -5,10 +5,13 @@ import tasks { Limits }
 
 data Wrong { job: Text }
 
-fn check<E: Copy>(job: Str, is_right: concurrent fn() -> Bool fails E) {
+fn check<E: Copy>(job: Str, megabytes: u8 = 64, is_right: concurrent fn() -> Bool fails E) {
   Console.print(job)
   start = Clock.monotonic()
-  if not tasks.isolated(limits: Limits { cpu: :total(5s), memory: 64 << 20 }, is_right) {
+  if not tasks.isolated(
+    limits: Limits { cpu: :total(5s), memory: Int(megabytes) << 20 },
+    is_right,
+  ) {
     fail Wrong { job }
   }
 
@@ -28,12 +31,9 @@ fn grid(prefix: Str, width: Size) -> Text {
 }
 
 // The widest grid that's accepted.
-fn widest_grid(prefix: Str) -> Mask {
-  var width = 400
-  loop {
-    width -= 5
-    return Mask.parse(grid(prefix, width)) catch :too_complex(_) { continue }
-  }
+fn widest_grid(prefix: Str) -> Text {
+  widths = List.filled_by(400, at => at + 1)
+  grid(prefix, widths.partition_point(width => not is_too_complex(grid(prefix, width))))
 }
 
 fn is_too_complex(text: Str) -> Bool {
@@ -50,12 +50,21 @@ fn main() {
     }
   }
 
-  for depth in [0, 5, 50, 98] {
-    check("printing and reading back the widest grid under {depth} wildcards", () => {
-      mask = widest_grid("*.".repeat(depth))
-      printed = "{mask}"
-      printed.size > 50_000 and Mask.parse(printed) == mask
-    })
+  // A pattern's list of steps doubles as it grows, so 65 steps take the most room for their cost.
+  long = "$" + (",-a" + ".a".repeat(64)).repeat(150_000)
+  check("reading 20 MB of patterns with 65 steps", megabytes: 96, () => is_too_complex(long))
+
+  for (step, depth) in [("*", 0), ("*", 5), ("a", 5), ("*", 50), ("a", 63), ("*", 98)] {
+    text = widest_grid("{step}.".repeat(depth))
+    check(
+      "printing and reading back the widest grid under {depth} steps like {step}",
+      megabytes: 96,
+      () => {
+        mask = Mask.parse(text)
+        printed = "{mask}"
+        printed.size > 50_000 and Mask.parse(printed) == mask
+      },
+    )
   }
 
   check("reading as many patterns as can be held", () => {

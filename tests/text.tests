@@ -92,6 +92,11 @@ test "a thousand ordinary patterns are within the limits" {
   expect mask.selects(["users", "user999", "profile", "name"])
 }
 
+test "so are a thousand that have ten steps each" {
+  pattern = List.filled_by(1000, at => "data.orders.*.lines.*.product{at}.variants.*.price.amount")
+  expect Mask.parse(pattern.join(",")) succeeds
+}
+
 test "an error says what's wrong, and names its limit" {
   expect message("a b") == "expected a comma at byte 2"
   expect message("a.b.c") == "a pattern has more than 2 steps (max_depth)"
