@@ -40,8 +40,6 @@ pub proof fn keys_are_enough(left: Node, right: Node, route: Route) {
   require agree_on_keys(left, right)
   claim left.holds(route) == right.holds(route)
 
-  prove is_all_keys(:end)
-
   if route is :through(step, rest) {
     key = if step is :key(named) { named } else { spare_key(left, right) }
     prove every below: Route {
@@ -50,7 +48,6 @@ pub proof fn keys_are_enough(left: Node, right: Node, route: Route) {
       }
     } by {
       prove is_all_keys(:through(:key(key), below))
-      prove left.holds(:through(:key(key), below)) == right.holds(:through(:key(key), below))
     }
 
     keys_are_enough(left.after(step), right.after(step), rest)

@@ -73,26 +73,13 @@ proof fn whole_is_exact(node: Node, tree: Tree) {
   decreases tree.weight()
   claim is_exact(node, tree, if node.has_root() { some(tree) } else { none })
 
-  prove every at in 0..parts(tree).size { below(node, tree, at) == node }
-
   if node.has_root() {
     prove every part in parts(tree) { is_exact(node, part, some(part)) } by {
       whole_is_exact(node, part)
     }
 
-    prove every at in 0..=parts(tree).size { wanted_before(node, tree, at) == at } by {
-      all_are_wanted(tree, at)
-    }
-
-    prove every at in 0..parts(tree).size { is_in_place(node, tree, tree, at) }
+    prove every at in 0..=parts(tree).size { wanted_before(node, tree, at) == at }
   } else {
     prove every part in parts(tree) { not is_wanted(node, part) } by { whole_is_exact(node, part) }
   }
-}
-
-proof fn all_are_wanted(tree: Tree, end: Int) {
-  require 0 <= end <= parts(tree).size
-  claim wanted_before(:whole(true), tree, end) == end
-
-  if end > 0 { all_are_wanted(tree, end - 1) }
 }

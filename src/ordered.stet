@@ -10,8 +10,6 @@ fn ordered_to_node(rules: [Rule], edit budget: Budget) -> Node? {
     every route: Route { node.holds(route) == (verdict(rules, route) is :selected) }
   }
 
-  prove every route: Route { verdict_below(rules, 0, route) == verdict(rules, route) }
-
   read_level(some(:whole(false)), rules, Place { depth: 0, path_bytes: 0 }, edit budget)
 }
 

@@ -252,8 +252,6 @@ fn unnamed_key(left: Node, right: Node) -> Text {
   claim never panics
 
   for number in 0..=left.named().size + right.named().size {
-    invariant every earlier in 0..number { is_named(left, right, signed_decimal(earlier)) }
-
     key = "{number}"
     if not left.names(key) and not right.names(key) { return key }
   }
@@ -329,7 +327,6 @@ proof fn some_number_is_unnamed(left: Node, right: Node) {
   numbers = range_list(0, count + 1)
   keys = (left.named() + right.named()).map(entry => parsed_int(entry.key))
   if every number in numbers { is_named(left, right, signed_decimal(number)) } {
-    prove every number in numbers { keys.has(some(number)) } by { int_reads_back(number, 0) }
     pigeonhole(numbers, number => some(number), keys)
   }
 }

@@ -113,8 +113,6 @@ fn trim_array(node: Node, items: [Tree]) -> Tree? fails NamesPosition {
     invariant kept.size == wanted_before(node, :list(items), at)
     invariant every i in 0..at { is_in_place(node, :list(items), :list(kept), i) }
 
-    prove below(node, :list(items), at) == node.others()
-
     if trim(node.others(), item) is some(value) { kept.push(value) }
   }
 
