@@ -25,6 +25,7 @@
 ## Other rules
 - A text that starts with an exception, such as `-password`, is refused, since it would select
   nothing. Write `$, -password`.
+- A text that has too many patterns is refused as too complex, even if it's malformed further on.
 - Whitespace is allowed around a pattern, but not inside one.
 - `*` doesn't select the document itself, so it doesn't cover `$`. The same goes for `a.*` and `a`.
 - Where any key would do, a missed path has the lowest number that neither mask names there.

@@ -32,7 +32,7 @@ A mask is patterns with commas between them. A pattern selects what it matches a
 | `profile, -profile.photos` | The profile, apart from its photos |
 | `$, -password` | Everything but the password. `$` is the whole document |
 | `$, -*.key, admin.key` | An exception to an exception |
-| `links."example.com"` | A key is a JSON string, unless it has only ASCII letters, digits, `_` and `-`, and doesn't start with `-` |
+| `links."example.com"` | A key is a JSON string, unless it has only ASCII letters, digits, `_` and `-`, and doesn't start with `-`. It can't have half of a surrogate pair |
 | An empty text | Nothing |
 
 An array is a level of its own, so to hide each friend's phone, write `-friends.*.phone`. `-friends.phone` matches nothing in an array.
@@ -59,7 +59,7 @@ Dropping an item renumbers the rest, so a mask can't pick an array's item by pos
 
 ## Limits
 Wildcards multiply, so a few dozen short patterns can describe a mask that wouldn't fit in memory. `Mask.parse` takes two limits, which you can change:
-- `max_work` is 100,000 units, each about one node of a mask. That's enough for a thousand ordinary patterns.
+- `max_work` is 100,000 units, each about one node of a mask. That's enough for a thousand ordinary patterns. Reading or printing the costliest mask that we know of then takes about 64 MB, however long its text is, plus a copy or two of the pattern that goes over the limit.
 - `max_depth` is 100 steps in a pattern.
 
 A mask's printed text can be much longer than the text that it came from, but it reads back under the same limits. So does the result of combining two masks, if `can_combine` allowed it with that `max_work` and neither is deeper than `max_depth`. A larger mask needs larger limits.
@@ -71,14 +71,20 @@ The other calls on masks have no limit. Combining or comparing two takes at wors
 ## What's proved
 - `of`, `everything`, `nothing`, `union`, `intersection`, `difference`, `complement` and `under` select exactly the paths that they should.
 - `coverage` says `:covered` only if no path is missed, and otherwise gives a path that really is.
-- Masks that select the same paths are equal, provided that comparing them by `coverage` returns. Complementing twice returns the original, and the axioms of a Boolean algebra hold with `==` (src/laws.stet).
-- `trim` keeps no unselected leaf, not even an empty object or array. It loses nothing that's selected, and makes nothing up. It only refuses a mask that names a number as a key. These proofs don't tell one position of an array from another.
+- Masks that select the same paths are equal. Complementing twice returns the original, and the axioms of a Boolean algebra hold with `==` (src/laws.stet).
+- `trim` keeps no unselected leaf, not even an empty object or array. It loses nothing that's selected, and makes nothing up. Each member or item that it keeps appears once, in its order, with only its own contents.
+- `trim` refuses exactly when the document has an array at a place where the mask picks a position, and it names such a position.
+- `trim_json` writes what `trim` makes of the document that its text spells. It refuses only what `trim` would, text that isn't JSON within its options, and half of a surrogate pair. This rests on the json module's claims, so it stops if you turn on `allow_comments`, `allow_duplicates` or `keep_deeper_raw`.
 - Once a text has been split into patterns, the last one that matches a path decides. The patterns that are chosen to print a mask select just what it does.
+- However long a text is, the patterns that are kept from it have at most eight steps and 64 bytes of keys for each unit of `max_work`, and none is deeper than `max_depth`.
+- Reading, printing, combining, `can_combine`, `coverage` and trimming always end, and never panic. That leaves out running out of stack or memory.
 
 ## What's only tested
-- Splitting text into patterns, and spelling them out again, so that a printed mask reads back.
-- That trimming keeps the order of members, and the order and number of items, and that a covered request can be answered from the earlier answer. So is the reading and writing of text in `trim_json`.
-- That `max_work` and `can_combine` bound a mask's size, and that hostile texts are refused quickly (test/large.stet).
-- That `coverage` always finds a key that neither mask names. It would panic if it didn't.
+- Splitting text into patterns, and spelling them out again. That includes which texts are accepted, and refusing half of a surrogate pair in a key.
+- That a printed mask reads back, even with the least `max_work` that let it in.
+- That `max_work`, `max_depth` and `can_combine` bound a finished mask's size and depth, which is what keeps it from filling memory or the stack.
+- The time and memory that hostile masks take to read, print and trim with (test/costs.stet and test/large.stet).
+- That a covered request can be answered from the earlier answer.
+- `trim_json` with the three options above, on a few examples. With `allow_duplicates`, a repeated name keeps only its last value.
 
-The tests also compare the operations and trimming with plain versions, on random masks and documents.
+The tests also compare the operations, reading and trimming with plain versions, on random masks and documents.

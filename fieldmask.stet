@@ -16,7 +16,7 @@ import ./src/trim { has_leaf, has_value, picks_item }
 import ./src/work { Budget }
 
 // Enough for a thousand ordinary patterns. A unit of work is about one node of a mask, which
-// takes up to a few hundred bytes.
+// takes up to several hundred bytes to read or print.
 pub const default_max_work: Size = 100_000
 
 // The same as the json module's limit on a document. Operations recurse once for each step, so this
