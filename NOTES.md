@@ -6,6 +6,8 @@
   item renumbers the rest, so a kept leaf could land on a path that isn't selected, and a cached
   answer could give the wrong friend.
 - **Does a wildcard span several levels?** It's taken to match exactly one key.
+- **Which wins when rules 6 and 7 meet?** A mask that's built in code can be larger than `parse`'s
+  limits. Its printed text is then refused, until the caller raises them.
 - **What should become of half of a surrogate pair, such as a lone `\ud83d`?** Stet's text can't
   hold one, so it's refused in a mask, and anywhere in a document, even in a part that would be
   dropped. JavaScript writes one when it cuts a string inside an emoji, so real records can have

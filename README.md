@@ -62,7 +62,7 @@ Wildcards multiply, so a few dozen short patterns can describe a mask that would
 - `max_work` is 100,000 units, each about one node of a mask. That's enough for a thousand ordinary patterns. Reading or printing the costliest mask that we know of then takes about 64 MB, however long its text is, plus a copy or two of the pattern that goes over the limit.
 - `max_depth` is 100 steps in a pattern.
 
-A mask's printed text can be much longer than the text that it came from, but it reads back under the same limits. So does the result of combining two masks, if `can_combine` allowed it with that `max_work` and neither is deeper than `max_depth`. A larger mask needs larger limits.
+A mask's printed text can be much longer than the text that it came from, but it reads back under the same limits. So does the result of combining two masks, if `can_combine` allowed it with that `max_work` and neither is deeper than `max_depth`. A larger mask needs larger limits, and `a.can_combine(Mask.nothing(), max_work)` says whether a `max_work` is enough.
 
 The other calls on masks have no limit. Combining or comparing two takes at worst the product of their sizes, so if strangers chose both, or you keep joining their requests, ask `can_combine` first. A mask that you build hundreds of thousands of levels deep overflows the stack.
 

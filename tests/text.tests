@@ -1,4 +1,4 @@
-import fieldmask { Mask, Step, parse_pattern, path_text }
+import fieldmask { Mask, Step, default_max_work, parse_pattern, path_text }
 
 import ./model { Formula }
 
@@ -127,7 +127,19 @@ test "a printed mask reads back as the same mask" (formula: Formula, prefix: Lis
   mask = formula.mask()
   expect Mask.parse("{mask}") == mask
   moved = mask.under(prefix).complement()
-  expect Mask.parse("{moved}", max_depth: prefix.size + 3) == moved
+
+  // A long prefix can make a mask that's over either default limit.
+  var max_work = default_max_work
+  while not moved.can_combine(Mask.nothing(), max_work) { max_work *= 2 }
+
+  expect Mask.parse("{moved}", max_depth: prefix.size + 3, max_work: max_work) == moved
+}
+
+test "a mask that's built too large for the limit only reads back under a higher one" {
+  mask = Mask.of(List.filled(86, Step.key("a".repeat(2175)))).complement()
+  expect not mask.can_combine(Mask.nothing()) and mask.can_combine(Mask.nothing(), 300_000)
+  expect Mask.parse("{mask}") fails :too_complex(100_000)
+  expect Mask.parse("{mask}", max_work: 300_000) == mask
 }
 
 test "a printed path reads back as its own keys" (path: List<Text>) {
