@@ -97,6 +97,13 @@ test "so are a thousand that have ten steps each" {
   expect Mask.parse(pattern.join(",")) succeeds
 }
 
+test "so are a thousand exceptions whose ids are in no order" {
+  ids = List.filled_by(1000, at => "{(at * 7919 % 65_536).hex(8)}-9dad-41d1-80b4-00c04fd430c8")
+  mask = Mask.parse("$, " + ids.map(id => "-users.{id}.profile.address.city").join(", "))
+  expect mask.selects(["users", ids[999], "profile", "address", "country"])
+  expect not mask.selects(["users", ids[999], "profile", "address", "city"])
+}
+
 test "an error says what's wrong, and names its limit" {
   expect message("a b") == "expected a comma at byte 2"
   expect message("a.b.c") == "a pattern has more than 2 steps (max_depth)"
