@@ -1,0 +1,54 @@
+// The default limits are there to stop masks that multiply, so they have to let in the rest.
+import fieldmask { Mask }
+import random { Rng }
+
+// What the patterns have at one depth. A wildcard is never beside a key, so nothing multiplies.
+type Level = star | field | one_of_two | one_of_ten | short_id | uuid
+type Shape = List<Level> where 1 <= it.size <= 10
+
+type Signs = selecting | excepting | mixed | mixed_after_everything
+
+fn step(level: Level, edit rng: Rng) -> Text {
+  match level {
+    :star => "*"
+    :field => "profile"
+    :one_of_two => ["home", "work"][rng.below(2)]
+    :one_of_ten => "field{rng.below(10)}"
+    :short_id => "u{rng.below(100_000)}"
+    :uuid => "{rng.below(1 << 32).hex(8)}-9dad-41d1-80b4-00c04fd430c8"
+  }
+}
+
+fn thousand_patterns(shape: Shape, signs: Signs, seed: u8) -> Text {
+  var rng = random.new(seed), patterns = List<Text>()
+  if signs is :excepting | :mixed_after_everything { patterns.push("$") }
+  while patterns.size < 1000 {
+    is_exception = match signs {
+      :selecting => false
+      :excepting => true
+      :mixed | :mixed_after_everything => not patterns.is_empty() and rng.below(2) == 0
+    }
+
+    steps = shape.map(level => step(level, edit rng))
+    patterns.push((if is_exception { "-" } else { "" }) + steps.join("."))
+  }
+
+  patterns.join(", ")
+}
+
+test "a thousand patterns that don't multiply are read, whatever their shape and order" (
+  shape: Shape,
+  signs: Signs,
+  seed: u8,
+) {
+  set_time_limit(120s)
+  expect Mask.parse(thousand_patterns(shape, signs, seed)) succeeds
+}
+
+test "so are those with the most steps, wherever they start to differ" {
+  set_time_limit(120s)
+  shared = each(0, 5, 9)
+  start = List.filled(shared, each(Level.field, Level.one_of_two))
+  shape = start + List.filled(10 - shared, Level.uuid)
+  expect Mask.parse(thousand_patterns(shape, each(Signs.all), 1)) succeeds
+}
