@@ -59,7 +59,7 @@ Dropping an item renumbers the rest, so a mask can't pick an array's item by pos
 
 ## Limits
 Wildcards multiply, so a few dozen short patterns can describe a mask that wouldn't fit in memory. `Mask.parse` takes two limits, which you can change:
-- `max_work` is 100,000 units, each about one node of a mask. That's enough for a thousand ordinary patterns. Reading or printing the costliest mask that we know of then takes about 64 MB, however long its text is, plus a copy or two of the pattern that goes over the limit.
+- `max_work` is 100,000 units, each about one node of a mask. That's enough for a thousand patterns of up to ten steps, in any order, with keys as long as a UUID. A wildcard beside other keys, as in `users.*.id, users.ann.age`, costs more, since what's under it counts again for each of those keys. Reading or printing the costliest mask that we know of then takes about 64 MB, however long its text is, plus a copy or two of the pattern that goes over the limit.
 - `max_depth` is 100 steps in a pattern.
 
 A mask's printed text can be much longer than the text that it came from, but it reads back under the same limits. So does the result of combining two masks, if `can_combine` allowed it with that `max_work` and neither is deeper than `max_depth`. A larger mask needs larger limits, and `a.can_combine(Mask.nothing(), max_work)` says whether a `max_work` is enough.
@@ -81,6 +81,7 @@ The other calls on masks have no limit. Combining or comparing two takes at wors
 
 ## What's only tested
 - Splitting text into patterns, and spelling them out again. That includes which texts are accepted, and refusing half of a surrogate pair in a key.
+- That the default limits let in a thousand patterns that don't multiply.
 - That a printed mask reads back, even with the least `max_work` that let it in.
 - That `max_work`, `max_depth` and `can_combine` bound a finished mask's size and depth, which is what keeps it from filling memory or the stack.
 - The time and memory that hostile masks take to read, print and trim with (test/costs.stet and test/large.stet).

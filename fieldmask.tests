@@ -38,6 +38,22 @@ test "the work that's allowed bounds a result's size" (x: Formula, y: Formula, m
   }
 }
 
+test "a merge pays for every node that it adds, even those that keys inherit" (
+  x: Formula,
+  y: Formula,
+) {
+  // Each row inherits whatever `x` has under a wildcard.
+  left = x.mask().union(Mask.parse("*.a.b.c.d, *.b.c.d.e")).root
+  right = y.mask().union(Mask.parse("r1.z, r2.z, r3.z, r4.z")).root
+  var budget = Budget.new(1_000_000)
+  expect budget.pay_to_merge(left, right)
+  paid = 1_000_000 - budget.units
+  for operation in trie.Operation.all {
+    merged = trie.combine(operation, left, right)
+    expect node_count(merged) <= node_count(left) + node_count(right) + paid
+  }
+}
+
 test "small requests that would multiply are noticed as they pile up" {
   var seen = Mask.nothing(), joined = 0
   for level in 0..40 {

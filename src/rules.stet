@@ -30,6 +30,9 @@ fn to_node(rules: [Rule], edit budget: Budget) -> Node? {
     every route: Route { node.holds(route) == (verdict(rules, route) is :selected) }
   }
 
+  // Each step becomes a node, which a merge may pass on without paying for it.
+  if rules.size > 1 and rules.sum(rule => i128(rule.pattern.size)) > budget.units { return none }
+
   (try effect_of(rules, edit budget)).added
 }
 
@@ -74,7 +77,7 @@ fn effect_of(rules: [Rule], edit budget: Budget) -> Effect? {
 
 fn combine(operation: Operation, left: Node, right: Node, edit budget: Budget) -> Node? {
   // Most lists have few exceptions, and this step is free where there are none.
-  if right is :whole(false) or budget.pay_to_combine(left, right) {
+  if right is :whole(false) or budget.pay_to_merge(left, right) {
     trie.combine(operation, left, right)
   } else {
     none

@@ -55,6 +55,32 @@ pub fn Budget.pay_for_node(edit self, node: Node, path_bytes: PathBytes) -> Bool
   @pay_below(node, :whole(false), path_bytes)
 }
 
+// Pays to combine two nodes on the way to a mask. A part that only one of them has is passed on as
+// it is, and is free, or a long list of patterns would be charged in full at each of its merges.
+pub fn Budget.pay_to_merge(edit self, left: Node, right: Node, key_bytes: Size = 0) -> Bool {
+  claim terminates
+  decreases left.size() + right.size()
+
+  if not @pay_for_place(key_bytes) { return false }
+  if left is :whole(false) or right is :whole(false) { return true }
+  if left is :whole(_) and right is :whole(_) { return true }
+
+  // A key beside a wildcard inherits all that's under the wildcard, and is then compared with it.
+  has_wildcard = left.others() is :split(_) or right.others() is :split(_)
+  for key in trie.keys_of_both(left, right) {
+    is_paid = if has_wildcard {
+      @pay_below(left.child(key), right.child(key), key.size)
+    } else {
+      // allow(deep-input): It goes no deeper than the longest pattern in either node.
+      @pay_to_merge(left.child(key), right.child(key), key.size)
+    }
+
+    if not is_paid { return false }
+  }
+
+  @pay_to_merge(left.others(), right.others())
+}
+
 fn Budget.pay_below(edit self, left: Node, right: Node, path_bytes: PathBytes) -> Bool {
   claim @units <= old @units
   claim terminates

@@ -76,6 +76,14 @@ fn main() {
     is_too_complex(in_order(40_000, "*.c") + "," + in_order(40_000, "r", ".x"))
   })
 
+  // These are out of order, so they're merged. The most that get that far have 100,000 steps.
+  for (count, steps) in [(7000, 100), (1000, 100), (7000, 14), (99_000, 7)] {
+    for step in [".a", ".*"] {
+      text = joined(count, n => "k{count - n}" + step.repeat(steps - 1))
+      check("merging {count} patterns with {steps} steps like {step}", () => is_too_complex(text))
+    }
+  }
+
   check("printing many keys beside a wide wildcard", () => {
     wide = in_order(49_000, "*.*.c") + "," + in_order(49_000, "*.r")
     x = Mask.parse("x")

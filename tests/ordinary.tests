@@ -19,7 +19,7 @@ fn step(level: Level, edit rng: Rng) -> Text {
   }
 }
 
-fn thousand_patterns(shape: Shape, signs: Signs, seed: u8) -> Text {
+fn thousand_patterns(shape: Shape, signs: Signs, seed: u8, has_short: Bool = false) -> Text {
   var rng = random.new(seed), patterns = List<Text>()
   if signs is :excepting | :mixed_after_everything { patterns.push("$") }
   while patterns.size < 1000 {
@@ -29,7 +29,9 @@ fn thousand_patterns(shape: Shape, signs: Signs, seed: u8) -> Text {
       :mixed | :mixed_after_everything => not patterns.is_empty() and rng.below(2) == 0
     }
 
-    steps = shape.map(level => step(level, edit rng))
+    // A few stop early, and so take in or hide some of the others.
+    size = if has_short and rng.below(10) == 0 { 1 + rng.below(shape.size) } else { shape.size }
+    steps = shape[..size].map(level => step(level, edit rng))
     patterns.push((if is_exception { "-" } else { "" }) + steps.join("."))
   }
 
@@ -40,9 +42,10 @@ test "a thousand patterns that don't multiply are read, whatever their shape and
   shape: Shape,
   signs: Signs,
   seed: u8,
+  has_short: Bool,
 ) {
   set_time_limit(120s)
-  expect Mask.parse(thousand_patterns(shape, signs, seed)) succeeds
+  expect Mask.parse(thousand_patterns(shape, signs, seed, has_short)) succeeds
 }
 
 test "so are those with the most steps, wherever they start to differ" {
