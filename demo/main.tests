@@ -19,3 +19,18 @@ test "the demo hides the password, reuses an answer and refuses a bad request" {
     "  refused: expected a comma at byte 7",
   ]
 }
+
+// In order, so that this many are within the limits on reading.
+fn numbered(before: Str, after: Str) -> Text {
+  List.filled_by(24_000, n => "{before}{n.zero_pad(5)}{after}").join(",")
+}
+
+test "two requests that would take minutes to compare are answered at once" {
+  var stdout = FakeStdout.new(), cache = Cache { mask: Mask.nothing(), answer: "\{}" }
+  allowed = Mask.parse("$, -profile.password")
+  with Console = edit stdout {
+    expect cache.respond(numbered("a", ".*.x"), allowed) == "\{}"
+    expect cache.respond(numbered("*.c", ".x"), allowed) == "\{}"
+    expect cache.respond("profile", allowed) == `{"profile":{"name":"Ann","photos":["beach.png"]}}`
+  }
+}
