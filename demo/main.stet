@@ -9,6 +9,9 @@ const record = `{"profile": {"name": "Ann", "photos": ["beach.png"], "password":
 type Cache { mask: Mask, answer: Text }
 
 fn Cache.respond(edit self, request: Str, allowed: Mask) -> Text {
+  // Clients chose both masks, so comparing them unasked could take minutes.
+  claim before Mask.coverage(held, asked) { Mask.can_combine(held, asked, _) returned true }
+
   wanted = Mask.parse(request).intersection(allowed)
   coverage = @mask.coverage(wanted)
   Console.print("  the cache: {coverage}")
