@@ -9,13 +9,17 @@ const record = `{"profile": {"name": "Ann", "photos": ["beach.png"], "password":
 type Cache { mask: Mask, answer: Text }
 
 fn Cache.respond(edit self, request: Str, allowed: Mask) -> Text {
-  // Clients chose both masks, so comparing them unasked could take minutes.
+  // Clients chose both masks, and some pairs take minutes to compare.
   claim before Mask.coverage(held, asked) { Mask.can_combine(held, asked, _) returned true }
 
   wanted = Mask.parse(request).intersection(allowed)
-  coverage = @mask.coverage(wanted)
-  Console.print("  the cache: {coverage}")
-  if coverage is :covered { return wanted.trim_json(@answer) else "\{}" }
+  if @mask.can_combine(wanted) {
+    coverage = @mask.coverage(wanted)
+    Console.print("  the cache: {coverage}")
+    if coverage is :covered { return wanted.trim_json(@answer) else "\{}" }
+  } else {
+    Console.print("  the cache: too costly to compare")
+  }
 
   answer = wanted.trim_json(record) else "\{}"
   self = Cache { mask: wanted, answer }
