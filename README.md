@@ -59,7 +59,7 @@ Dropping an item renumbers the rest, so a mask can't pick an array's item by pos
 
 ## Limits
 Wildcards multiply, so a few dozen short patterns can describe a mask that wouldn't fit in memory. `Mask.parse` takes two limits, which you can change:
-- `max_work` is 100,000 units, each about one node of a mask. That's enough for a thousand patterns of up to ten steps, in any order, with keys as long as a UUID. A wildcard beside other keys, as in `users.*.id, users.ann.age`, costs more, since what's under it counts again for each of those keys. Reading or printing the costliest mask that we know of then takes about 64 MB, however long its text is, plus a copy or two of the pattern that goes over the limit.
+- `max_work` is 100,000 units, each about one node of a mask. That's enough for a thousand patterns of up to ten steps, in any order, with keys as long as a UUID. A wildcard beside other keys, as in `users.*.id, users.ann.age`, costs more, since what's under it counts again for each of those keys. Reading or printing the costliest mask that we know of then takes about 100 MB, however long its text is, plus a copy or two of the pattern that goes over the limit.
 - `max_depth` is 100 steps in a pattern.
 
 A mask's printed text can be much longer than the text that it came from, but it reads back under the same limits. So does the result of combining two masks, if `can_combine` allowed it with that `max_work` and neither is deeper than `max_depth`. A larger mask needs larger limits, and `a.can_combine(Mask.nothing(), max_work)` says whether a `max_work` is enough.

@@ -67,6 +67,12 @@ fn main() {
     )
   }
 
+  // Each of these bytes is printed as six.
+  escaped = widest_grid("\"" + `\u0001`.repeat(108) + "\".")
+  check("printing the widest grid under a key of control characters", megabytes: 128, () => {
+    Mask.parse(escaped).text().size > 20_000_000
+  })
+
   check("reading as many patterns as can be held", () => {
     mask = Mask.parse(in_order(99_000, "a.a.a.a.a.a.k"))
     mask.covers(Mask.parse("a.a.a.a.a.a.k98999"))
