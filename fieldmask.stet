@@ -116,6 +116,9 @@ pub fn Mask.union(self, other: Mask) -> Mask {
     result.selects(path) == (@selects(path) or other.selects(path))
   }
 
+  claim terminates
+  claim never panics except ["deep recursion", "deep values"]
+
   Mask { root: trie.combine(:union, @root, other.root) }
 }
 
@@ -123,6 +126,9 @@ pub fn Mask.intersection(self, other: Mask) -> Mask {
   claim every path: List<Text> {
     result.selects(path) == (@selects(path) and other.selects(path))
   }
+
+  claim terminates
+  claim never panics except ["deep recursion", "deep values"]
 
   Mask { root: trie.combine(:intersection, @root, other.root) }
 }
@@ -133,11 +139,16 @@ pub fn Mask.difference(self, other: Mask) -> Mask {
     result.selects(path) == (@selects(path) and not other.selects(path))
   }
 
+  claim terminates
+  claim never panics except ["deep recursion", "deep values"]
+
   Mask { root: trie.combine(:difference, @root, other.root) }
 }
 
 pub fn Mask.complement(self) -> Mask {
   claim every path: List<Text> { result.selects(path) == not @selects(path) }
+  claim terminates
+  claim never panics except ["deep recursion", "deep values"]
 
   Mask.everything().difference(self)
 }
