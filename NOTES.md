@@ -11,7 +11,16 @@
 - **What should become of half of a surrogate pair, such as a lone `\ud83d`?** Stet's text can't
   hold one, so it's refused in a mask, and anywhere in a document, even in a part that would be
   dropped. JavaScript writes one when it cuts a string inside an emoji, so real records can have
-  them. The other choice is to turn it into U+FFFD, which breaks rules 4 and 5.
+  them. The other choice is to turn it into U+FFFD, which breaks rules 4 and 5. With
+  `allow_comments`, it's refused even inside a comment, such as `// C:\udd00`.
+- **Should `-friends.phone` hide anything if `friends` is an array?** An array is a level of its
+  own, so it hides nothing, and every phone is sent with no warning. That's an easy slip in a
+  policy, since MongoDB's projections look through arrays. The other choices are to apply the key to
+  each item, or to refuse it like a position, which would also refuse data that's sometimes an
+  object and sometimes an array.
+- **Should there be a call that joins many masks at once?** Each `union` copies the keys that it
+  has so far, so adding 16,000 keys one at a time takes about 25 s. Joining by halves takes 0.1 s,
+  but callers have to write that themselves.
 
 ## Rules that must always hold
 1. Joining, intersecting, subtracting or complementing masks selects exactly the paths that the same

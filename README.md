@@ -64,9 +64,9 @@ Wildcards multiply, so a few dozen short patterns can describe a mask that would
 
 A mask's printed text can be much longer than the text that it came from, but it reads back under the same limits. So does the result of combining two masks, if `can_combine` allowed it with that `max_work` and neither is deeper than `max_depth`. A larger mask needs larger limits, and `a.can_combine(Mask.nothing(), max_work)` says whether a `max_work` is enough.
 
-The other calls on masks have no limit. Combining or comparing two takes at worst the product of their sizes, so if strangers chose both, or you keep joining their requests, ask `can_combine` first. A mask that you build hundreds of thousands of levels deep overflows the stack.
+The other calls on masks have no limit. Combining or comparing two takes at worst the product of their sizes, so if strangers chose both, or you keep joining their requests, ask `can_combine` first. To join thousands of masks, join them by halves, since each `union` copies the keys that it has so far. A mask that you build hundreds of thousands of levels deep overflows the stack.
 
-`trim_json` takes `json.Options`. By default it refuses a document that repeats a key or is more than 100 levels deep. It always refuses one with half of a surrogate pair, such as a lone `\ud83d`, which it would otherwise have to change. To accept that and read it as U+FFFD, pass the text through `json.make_strict` first.
+`trim_json` takes `json.Options`. By default it refuses a document that repeats a key or is more than 100 levels deep. It always refuses one with half of a surrogate pair, such as a lone `\ud83d`, which it would otherwise have to change. To accept that and read it as U+FFFD, pass the text through `json.make_strict` first, which also lets in comments, trailing commas and NaN.
 
 ## What's proved
 - `of`, `everything`, `nothing`, `union`, `intersection`, `difference`, `complement` and `under` select exactly the paths that they should.
@@ -77,7 +77,7 @@ The other calls on masks have no limit. Combining or comparing two takes at wors
 - `trim_json` writes what `trim` makes of the document that its text spells. It refuses only what `trim` would, text that isn't JSON within its options, and half of a surrogate pair. This rests on the json module's claims, so it stops if you turn on `allow_comments`, `allow_duplicates` or `keep_deeper_raw`.
 - Once a text has been split into patterns, the last one that matches a path decides. The patterns that are chosen to print a mask select just what it does.
 - However long a text is, the patterns that are kept from it have at most eight steps and 64 bytes of keys for each unit of `max_work`, and none is deeper than `max_depth`.
-- Reading, printing, combining, `can_combine`, `coverage` and trimming always end, and never panic. That leaves out running out of stack or memory.
+- Reading, printing and combining masks, `can_combine`, `coverage` and trimming always end, and never panic. That leaves out running out of stack or memory.
 
 ## What's only tested
 - Splitting text into patterns, and spelling them out again. That includes which texts are accepted, and refusing half of a surrogate pair in a key.
@@ -86,6 +86,6 @@ The other calls on masks have no limit. Combining or comparing two takes at wors
 - That `max_work`, `max_depth` and `can_combine` bound a finished mask's size and depth, which is what keeps it from filling memory or the stack.
 - The time and memory that hostile masks take to read, print and trim with (test/costs.stet and test/large.stet).
 - That a covered request can be answered from the earlier answer.
-- `trim_json` with the three options above, on a few examples. With `allow_duplicates`, a repeated name keeps only its last value.
+- `trim_json` with the three options above, on a few examples. With `allow_duplicates`, a repeated name keeps only its last value. With `keep_deeper_raw`, a document that's too deep is still refused.
 
 The tests also compare the operations, reading and trimming with plain versions, on random masks and documents.
