@@ -8,11 +8,6 @@
 - **Does a wildcard span several levels?** It's taken to match exactly one key.
 - **Which wins when rules 6 and 7 meet?** A mask that's built in code can be larger than `parse`'s
   limits. Its printed text is then refused, until the caller raises them.
-- **What should become of half of a surrogate pair, such as a lone `\ud83d`?** Stet's text can't
-  hold one, so it's refused in a mask, and anywhere in a document, even in a part that would be
-  dropped. JavaScript writes one when it cuts a string inside an emoji, so real records can have
-  them. The other choice is to turn it into U+FFFD, which breaks rules 4 and 5. With
-  `allow_comments`, it's refused even inside a comment, such as `// C:\udd00`.
 - **Should `-friends.phone` hide anything if `friends` is an array?** An array is a level of its
   own, so it hides nothing, and every phone is sent with no warning. That's an easy slip in a
   policy, since MongoDB's projections look through arrays. The other choices are to apply the key to
@@ -32,6 +27,8 @@
 5. Trimming never loses a selected leaf.
 6. A mask's text means what it says, and a mask that's printed reads back as the same mask.
 7. No text from a client can crash my service, or make a mask that fills its memory.
+8. With comments allowed, what a comment says never changes the answer, and never lets half of a
+   surrogate pair through in a string.
 
 ## Other rules
 - A text that starts with an exception, such as `-password`, is refused, since it would select
@@ -44,3 +41,5 @@
   isn't always the shortest. Patterns in that order cost only what the mask itself does, so a long
   text can be accepted in that order and refused in another.
 - Any key that's all digits counts as a position. It's refused even if the array is empty or shorter.
+- Half of a surrogate pair is refused in a mask, and in any string or name of a document, even in a
+  part that would be dropped.

@@ -66,7 +66,7 @@ A mask's printed text can be much longer than the text that it came from, but it
 
 The other calls on masks have no limit. Combining or comparing two takes at worst the product of their sizes, so if strangers chose both, or you keep joining their requests, ask `can_combine` first. To join thousands of masks, join them by halves, since each `union` copies the keys that it has so far. A mask that you build hundreds of thousands of levels deep overflows the stack.
 
-`trim_json` takes `json.Options`. By default it refuses a document that repeats a key or is more than 100 levels deep. It always refuses one with half of a surrogate pair, such as a lone `\ud83d`, which it would otherwise have to change. To accept that and read it as U+FFFD, pass the text through `json.make_strict` first, which also lets in comments, trailing commas and NaN.
+`trim_json` takes `json.Options`. By default it refuses a document that repeats a key or is more than 100 levels deep. It always refuses one with half of a surrogate pair in a string or a name, such as a lone `\ud83d`, which it would otherwise have to change. To accept that and read it as U+FFFD, pass the text through `json.make_strict` first, which also lets in comments, trailing commas and NaN. With `allow_comments`, what a comment says makes no difference.
 
 ## What's proved
 - `of`, `everything`, `nothing`, `union`, `intersection`, `difference`, `complement` and `under` select exactly the paths that they should.
@@ -86,6 +86,7 @@ The other calls on masks have no limit. Combining or comparing two takes at wors
 - That `max_work`, `max_depth` and `can_combine` bound a finished mask's size and depth, which is what keeps it from filling memory or the stack.
 - The time and memory that hostile masks take to read, print and trim with (test/costs.stet and test/large.stet).
 - That a covered request can be answered from the earlier answer.
-- `trim_json` with the three options above, on a few examples. With `allow_duplicates`, a repeated name keeps only its last value. With `keep_deeper_raw`, a document that's too deep is still refused.
+- That what a comment says never changes `trim_json`'s answer, and never hides half of a surrogate pair in a string.
+- `trim_json` with the other two options above, on a few examples. With `allow_duplicates`, a repeated name keeps only its last value. With `keep_deeper_raw`, a document that's too deep is still refused.
 
 The tests also compare the operations, reading and trimming with plain versions, on random masks and documents.

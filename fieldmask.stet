@@ -246,7 +246,8 @@ pub fn Mask.trim(self, document: Tree) -> Tree? fails NamesPosition {
 }
 
 // The same as `trim`, for a document that's text. Numbers are kept exactly as they're written. Half
-// of a surrogate pair is refused. To read it as U+FFFD, pass the text through `json.make_strict`.
+// of a surrogate pair is refused in any string or name. To read it as U+FFFD, pass the text through
+// `json.make_strict`.
 pub fn Mask.trim_json(self, source: [u8], options: json.Options = json.Options {}) -> Text?
     fails json.Error | NamesPosition {
   // What's written is the trimmed form of what was read, so `trim`'s claims hold of the text.

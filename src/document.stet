@@ -5,15 +5,22 @@ must only panic explicitly
 import json { Tree }
 
 pub fn read(source: [u8], options: json.Options) -> Tree fails json.Error {
-  claim if succeeds { not json.has_lone_surrogate(source) }
+  claim if succeeds and not options.allow_comments { not json.has_lone_surrogate(source) }
   claim if succeeds and is_strict(options) { is_text_of(source, options, result) }
   claim if is_strict(options) { succeeds == is_readable(source, options) }
 
   parsed = json.parse_with(source, options)
 
+  // The raw text has spaces where the comments were, so its only escapes are in strings.
+  has_half_a_pair = if options.allow_comments {
+    json.has_lone_surrogate(parsed.root().raw().text())
+  } else {
+    json.has_lone_surrogate(source)
+  }
+
   // A Tree holds every such half as U+FFFD. That would change a string, and let a mask's key match
   // a name that it isn't.
-  if json.has_lone_surrogate(source) {
+  if has_half_a_pair {
     fail parsed.root().error("has half of a surrogate pair in a string")
   }
 
