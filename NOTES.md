@@ -1,21 +1,7 @@
 # Notes
 
 ## Open questions about the spec
-- **Can a mask name one item of an array?** The spec only speaks of keys and wildcards. A wildcard
-  matches every item, but trimming an array by position, as in `friends.0`, is refused. Dropping an
-  item renumbers the rest, so a kept leaf could land on a path that isn't selected, and a cached
-  answer could give the wrong friend.
-- **Does a wildcard span several levels?** It's taken to match exactly one key.
-- **Which wins when rules 6 and 7 meet?** A mask that's built in code can be larger than `parse`'s
-  limits. Its printed text is then refused, until the caller raises them.
-- **Should `-friends.phone` hide anything if `friends` is an array?** An array is a level of its
-  own, so it hides nothing, and every phone is sent with no warning. That's an easy slip in a
-  policy, since MongoDB's projections look through arrays. The other choices are to apply the key to
-  each item, or to refuse it like a position, which would also refuse data that's sometimes an
-  object and sometimes an array.
-- **Should there be a call that joins many masks at once?** Each `union` copies the keys that it
-  has so far, so adding 16,000 keys one at a time takes about 25 s. Joining by halves takes 0.1 s,
-  but callers have to write that themselves.
+None.
 
 ## Rules that must always hold
 1. Joining, intersecting, subtracting or complementing masks selects exactly the paths that the same
@@ -26,11 +12,20 @@
 4. Trimming never keeps an unselected leaf, and never makes one up.
 5. Trimming never loses a selected leaf.
 6. A mask's text means what it says, and a mask that's printed reads back as the same mask.
+   `parse`'s limits come first, so a mask that was built beyond them needs larger limits.
 7. No text from a client can crash my service, or make a mask that fills its memory.
 8. With comments allowed, what a comment says never changes the answer, and never lets half of a
    surrogate pair through in a string.
+9. Checking a mask against a document gives none only if no member is overlooked. Otherwise its path
+   leads to a member of the document that really is. A member is overlooked if its object is an item
+   of an array, directly or through further arrays only, and at that array's path the mask treats
+   the member's name differently from a key that it doesn't name.
+10. Joining a list of masks selects exactly the paths that at least one of them does.
 
 ## Other rules
+- A wildcard matches exactly one key.
+- An array is a level of its own. Trimming neither applies a key to its items nor refuses the key,
+  since intersecting a policy with a request can erase the mistaken exception.
 - A text that starts with an exception, such as `-password`, is refused, since it would select
   nothing. Write `$, -password`.
 - A text that has too many patterns is refused as too complex, even if it's malformed further on.
@@ -40,6 +35,9 @@
 - Equal masks print the same, with a wildcard first and then keys in byte order. The printed text
   isn't always the shortest. Patterns in that order cost only what the mask itself does, so a long
   text can be accepted in that order and refused in another.
-- Any key that's all digits counts as a position. It's refused even if the array is empty or shorter.
+- Trimming an array by position is refused. Any key that's all digits counts as a position, even if
+  the array is empty or shorter.
+- A member whose name is all digits can be overlooked like any other, so checking `friends.0`
+  against `{"friends":[{"0":1}]}` gives `friends.0.0`.
 - Half of a surrogate pair is refused in a mask, and in any string or name of a document, even in a
   part that would be dropped.
