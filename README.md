@@ -44,6 +44,7 @@ An array is a level of its own, so to hide each friend's phone, write `-friends.
 | `Mask.of([:key("links"), :key(host)])` | Makes a mask from one pattern's steps, each a `:key` or `:wildcard`. Use this for outside keys, and don't splice them into text |
 | `Mask.everything()`, `Mask.nothing()` | Every path, and none |
 | `a.union(b)`, `a.intersection(b)`, `a.difference(b)`, `a.complement()` | The operations on sets |
+| `Mask.union_all(masks)` | Joins a list of masks. An empty list gives the mask that selects nothing |
 | `a.under(prefix)` | Moves a mask under some steps, such as `parse_pattern("friends.*")` |
 | `a.selects(["profile", "name"])` | Whether that very path is selected |
 | `a == b`, `a.is_empty()` | Compares the paths that masks select. A mask can be a Map's key |
@@ -64,12 +65,14 @@ Wildcards multiply, so a few dozen short patterns can describe a mask that would
 
 A mask's printed text can be much longer than the text that it came from, but it reads back under the same limits. So does the result of combining two masks, if `can_combine` allowed it with that `max_work` and neither is deeper than `max_depth`. A larger mask needs larger limits, and `a.can_combine(Mask.nothing(), max_work)` says whether a `max_work` is enough.
 
-The other calls on masks have no limit. Combining or comparing two takes at worst the product of their sizes, so if strangers chose both, or you keep joining their requests, ask `can_combine` first. To join thousands of masks, join them by halves, since each `union` copies the keys that it has so far. A mask that you build hundreds of thousands of levels deep overflows the stack.
+The other calls on masks have no limit. Combining or comparing two takes at worst the product of their sizes, so if strangers chose both, or you keep joining their requests, ask `can_combine` first. A mask that you build hundreds of thousands of levels deep overflows the stack.
+
+To join thousands of masks, use `Mask.union_all`, since each `union` copies the keys that it has so far. It has no limit on work either, so don't give it strangers' masks. A few dozen short ones can multiply until they fill memory, even if `parse` accepted each and `can_combine` allows every pair. Join those one at a time, and before each `union`, ask `can_combine` of what you've joined so far.
 
 `trim_json` takes `json.Options`. By default it refuses a document that repeats a key or is more than 100 levels deep. It always refuses one with half of a surrogate pair in a string or a name, such as a lone `\ud83d`, which it would otherwise have to change. To accept that and read it as U+FFFD, pass the text through `json.make_strict` first, which also lets in comments, trailing commas and NaN. With `allow_comments`, what a comment says makes no difference.
 
 ## What's proved
-- `of`, `everything`, `nothing`, `union`, `intersection`, `difference`, `complement` and `under` select exactly the paths that they should.
+- `of`, `everything`, `nothing`, `union`, `union_all`, `intersection`, `difference`, `complement` and `under` select exactly the paths that they should.
 - `coverage` says `:covered` only if no path is missed, and otherwise gives a path that really is.
 - Masks that select the same paths are equal. Complementing twice returns the original, and the axioms of a Boolean algebra hold with `==` (src/laws.stet).
 - `trim` keeps no unselected leaf, not even an empty object or array. It loses nothing that's selected, and makes nothing up. Each member or item that it keeps appears once, in its order, with only its own contents.
@@ -85,6 +88,7 @@ The other calls on masks have no limit. Combining or comparing two takes at wors
 - That a printed mask reads back, even with the least `max_work` that let it in.
 - That `max_work`, `max_depth` and `can_combine` bound a finished mask's size and depth, which is what keeps it from filling memory or the stack.
 - The time and memory that hostile masks take to read, print and trim with (test/costs.stet and test/large.stet).
+- That `union_all` joins 16,000 one-key masks in under a second.
 - That a covered request can be answered from the earlier answer.
 - That what a comment says never changes `trim_json`'s answer, and never hides half of a surrogate pair in a string.
 - `trim_json` with the other two options above, on a few examples. With `allow_duplicates`, a repeated name keeps only its last value. With `keep_deeper_raw`, a document that's too deep is still refused.

@@ -122,6 +122,25 @@ pub fn Mask.union(self, other: Mask) -> Mask {
   Mask { root: trie.combine(:union, @root, other.root) }
 }
 
+// Selects what at least one of the masks does. It works by halves, since joining them one at a time
+// would copy a wide node once for each. Like `union`, it has no limit on work.
+pub fn Mask.union_all(masks: [Mask]) -> Mask {
+  claim every path: List<Text> {
+    result.selects(path) == any mask in masks { mask.selects(path) }
+  }
+
+  claim terminates
+  claim never panics except ["deep recursion", "deep values"]
+  decreases masks.size
+
+  if masks.is_empty() { return Mask.nothing() }
+  if masks is [mask] { return mask }
+
+  // allow(deep-input): Each call has half as many masks.
+  middle = masks.size / 2
+  Mask.union_all(masks[..middle]).union(Mask.union_all(masks[middle..]))
+}
+
 pub fn Mask.intersection(self, other: Mask) -> Mask {
   claim every path: List<Text> {
     result.selects(path) == (@selects(path) and other.selects(path))

@@ -1,15 +1,21 @@
 // Gives the package the costliest masks that we know of, and fails if one takes too much time or
 // memory. Each needs a small part of the time that it's allowed, so a slow machine passes too.
 import fieldmask { Mask }
+import random
 import tasks { Limits }
 
 data Wrong { job: Text }
 
-fn check<E: Copy>(job: Str, megabytes: u8 = 64, is_right: concurrent fn() -> Bool fails E) {
+fn check<E: Copy>(
+  job: Str,
+  megabytes: u8 = 64,
+  time: Duration = 5s,
+  is_right: concurrent fn() -> Bool fails E,
+) {
   Console.print(job)
   start = Clock.monotonic()
   if not tasks.isolated(
-    limits: Limits { cpu: :total(5s), memory: Int(megabytes) << 20 },
+    limits: Limits { cpu: :total(time), memory: Int(megabytes) << 20 },
     is_right,
   ) {
     fail Wrong { job }
@@ -107,4 +113,14 @@ fn main() {
   check("trimming many arrays, with many keys that are almost numbers", () => {
     Mask.parse(joined(2000, n => "*.{n.zero_pad(100)}x")).trim_json(arrays) is none
   })
+
+  masks = List.filled_by(16_000, n => Mask.parse("k{n}"))
+  var shuffled = copy masks, rng = random.new(1)
+  rng.shuffle(edit shuffled)
+  for (order, list) in [("rising", masks), ("falling", masks.reversed()), ("random", shuffled)] {
+    check("joining 16,000 masks in {order} order", time: 1s, () => {
+      all = Mask.union_all(list)
+      all.selects(["k15999"]) and not all.selects(["k16000"])
+    })
+  }
 }

@@ -31,3 +31,26 @@ test "an exception leaves the rest of a profile selected" {
   expect not wanted.selects(["profile", "photos"])
     and not wanted.selects(["profile", "photos", "0"])
 }
+
+test "joining a list selects what at least one of its masks does" (formulas: List<Formula>) {
+  joined = Mask.union_all(formulas.map(formula => formula.mask()))
+  for path in all_paths() {
+    expect joined.selects(path) == formulas.any(formula => formula.selects(path))
+  }
+}
+
+test "no mask in a list is left out, however many there are" {
+  keys = List.filled_by(each(0..20), n => "k{n}")
+  expect Mask.union_all(keys.map(key => Mask.parse(key))) == Mask.parse(keys.join(","))
+}
+
+test "one mask's exception doesn't hide what another selects, in any order" {
+  masks = ["a, -a.b", "a.b.c", "*.id"].map(text => Mask.parse(text))
+  order = each([0, 1, 2], [0, 2, 1], [1, 0, 2], [1, 2, 0], [2, 0, 1], [2, 1, 0])
+  expect Mask.union_all(order.map(at => masks[at])).text() == "*.id, a, -a.b, a.b.c"
+}
+
+test "joining no masks selects nothing, and joining one gives that mask" (formula: Formula) {
+  expect Mask.union_all([]) == Mask.nothing()
+  expect Mask.union_all([formula.mask()]) == formula.mask()
+}
