@@ -35,7 +35,21 @@ A mask is patterns with commas between them. A pattern selects what it matches a
 | `links."example.com"` | A key is a JSON string, unless it has only ASCII letters, digits, `_` and `-`, and doesn't start with `-`. It can't have half of a surrogate pair |
 | An empty text | Nothing |
 
-An array is a level of its own, so to hide each friend's phone, write `-friends.*.phone`. `-friends.phone` matches nothing in an array.
+An array is a level of its own, so to hide each friend's phone, write `-friends.*.phone`. `-friends.phone` matches nothing in an array, and trimming sends every phone with no warning. `find_overlooked` catches that slip:
+
+```stet
+policy = Mask.parse("$, -friends.phone")
+user = json.parse(`{"friends": [{"name": "Bo"}, {"name": "Cy", "phone": "1"}]}`).tree()
+if policy.find_overlooked(user) is some(path) {
+  Console.print("overlooks {fieldmask.path_text(path)}")  // overlooks friends.1.phone
+}
+```
+
+A member is overlooked if its object is an item of an array, directly or through further arrays only, and at that array's path the mask treats the member's name differently from a key that it doesn't name. Selections count as well as exceptions. You get the first in the document's order, with a member before what's inside it, and its path has each item's real position, counted from 0.
+
+Check a policy before you intersect it with a request, since that can erase the mistaken exception. The check refuses nothing, and it has two limits:
+- It only sees the document that it's given. If no friend there has a phone, it gives none, though the same mask would send the phones in another.
+- It also reports a mask that names a key both ways on purpose, as `$, -friends.phone, -friends.*.phone` does for data that's sometimes an object and sometimes an array.
 
 ## The calls
 | Call | What it does |
@@ -50,6 +64,7 @@ An array is a level of its own, so to hide each friend's phone, write `-friends.
 | `a == b`, `a.is_empty()` | Compares the paths that masks select. A mask can be a Map's key |
 | `a.coverage(b)` | `:covered`, or `:misses(path)` with a path that `b` selects and `a` doesn't. `a.covers(b)` gives a Bool |
 | `a.trim(tree)`, `a.trim_json(text)` | Trims a `json.Tree` or JSON text, and returns none if nothing is left |
+| `a.find_overlooked(tree)` | The path of the first member whose key the mask puts on an array, and not on its items, or none |
 | `"{a}"`, `path_text(path)` | Writes a mask or a path in the syntax above |
 | `a.can_combine(b)` | Whether combining or comparing two masks is cheap (see Limits) |
 
@@ -87,10 +102,10 @@ To join thousands of masks, use `Mask.union_all`, since each `union` copies the 
 - That the default limits let in a thousand patterns that don't multiply.
 - That a printed mask reads back, even with the least `max_work` that let it in.
 - That `max_work`, `max_depth` and `can_combine` bound a finished mask's size and depth, which is what keeps it from filling memory or the stack.
-- The time and memory that hostile masks take to read, print and trim with (test/costs.stet and test/large.stet).
+- The time and memory that hostile masks take to read, print, trim and check with (test/costs.stet and test/large.stet).
 - That `union_all` joins 16,000 one-key masks in under a second.
 - That a covered request can be answered from the earlier answer.
 - That what a comment says never changes `trim_json`'s answer, and never hides half of a surrogate pair in a string.
 - `trim_json` with the other two options above, on a few examples. With `allow_duplicates`, a repeated name keeps only its last value. With `keep_deeper_raw`, a document that's too deep is still refused.
 
-The tests also compare the operations, reading and trimming with plain versions, on random masks and documents.
+The tests also compare the operations, reading, trimming and `find_overlooked` with plain versions, on random masks and documents.

@@ -9,6 +9,7 @@ part src/laws
 import json { Tree }
 
 import ./src/document { is_readable, is_strict, is_text_of, is_written }
+import ./src/overlooked
 import ./src/rules
 import ./src/syntax
 import ./src/trie { Node, Route, route_of }
@@ -289,6 +290,15 @@ pub fn Mask.trim_json(self, source: [u8], options: json.Options = json.Options {
   claim never panics except ["deep recursion"]
 
   (try @trim(document.read(source, options))).json()
+}
+
+// Returns the path of the document's first overlooked member, such as `friends.1.phone` for the
+// mask `$, -friends.phone`. A member is overlooked if its object is an item of an array, directly
+// or through further arrays only, and at that array's path the mask treats the member's name
+// differently from a key that it doesn't name. Check a policy before intersecting it with a
+// request, which can erase the mistaken key.
+pub fn Mask.find_overlooked(self, document: Tree) -> List<Text>? {
+  overlooked.find(@root, document, [])
 }
 
 // Whether `pattern` matches the first keys of `path`.

@@ -239,7 +239,7 @@ pub fn find_missed(held: Node, wanted: Node) -> List<Text>? {
   prepend(unnamed_key(held, wanted), rest)
 }
 
-fn prepend(take key: Text, take path: List<Text>) -> List<Text> {
+pub fn prepend(take key: Text, take path: List<Text>) -> List<Text> {
   claim route_of(result) == :through(:key(old key), route_of(old path))
 
   path.insert(0, key)

@@ -1,6 +1,7 @@
 // Gives the package the costliest masks that we know of, and fails if one takes too much time or
 // memory. Each needs a small part of the time that it's allowed, so a slow machine passes too.
 import fieldmask { Mask }
+import json
 import random
 import tasks { Limits }
 
@@ -112,6 +113,25 @@ fn main() {
 
   check("trimming many arrays, with many keys that are almost numbers", () => {
     Mask.parse(joined(2000, n => "*.{n.zero_pad(100)}x")).trim_json(arrays) is none
+  })
+
+  // Each of these has one overlooked member, at its very end.
+  wide = Mask.parse(in_order(20_000, "*.1") + "," + in_order(20_000, "*.k"))
+  long_array = json.parse("[[" + `{"j":1,"k":2},`.repeat(200_000) + `{"k19999":3}]]`).tree()
+  check("checking a long array against a wide mask", () => {
+    wide.find_overlooked(long_array) == ["0", "200000", "k19999"]
+  })
+
+  many_arrays = json.parse("[" + `[{"j":1,"k":2}],`.repeat(200_000) + `[{"k19999":3}]]`).tree()
+  check("checking many arrays against a wide mask", () => {
+    wide.find_overlooked(many_arrays) == ["200000", "0", "k19999"]
+  })
+
+  nested = "[".repeat(9999) + `{"j":1},`.repeat(200_000) + `{"k":2}` + "]".repeat(9999)
+  deepest = json.parse_with(nested, json.Options { max_depth: 10_000 }).tree()
+  deep_mask = Mask.parse(joined(100, n => "0.".repeat(n) + "k"))
+  check("checking the deepest arrays that can be read against the deepest mask", () => {
+    deep_mask.find_overlooked(deepest) is some(path) and path.size == 10_000
   })
 
   masks = List.filled_by(16_000, n => Mask.parse("k{n}"))
