@@ -93,9 +93,10 @@ To join thousands of masks, use `Mask.union_all`, since each `union` copies the 
 - `trim` keeps no unselected leaf, not even an empty object or array. It loses nothing that's selected, and makes nothing up. Each member or item that it keeps appears once, in its order, with only its own contents.
 - `trim` refuses exactly when the document has an array at a place where the mask picks a position, and it names such a position.
 - `trim_json` writes what `trim` makes of the document that its text spells. It refuses only what `trim` would, text that isn't JSON within its options, and half of a surrogate pair. This rests on the json module's claims, so it stops if you turn on `allow_comments`, `allow_duplicates` or `keep_deeper_raw`.
+- `find_overlooked` gives none only if no member is overlooked. Otherwise its path leads to a member of the document that really is, and no earlier member is.
 - Once a text has been split into patterns, the last one that matches a path decides. The patterns that are chosen to print a mask select just what it does.
 - However long a text is, the patterns that are kept from it have at most eight steps and 64 bytes of keys for each unit of `max_work`, and none is deeper than `max_depth`.
-- Reading, printing and combining masks, `can_combine`, `coverage` and trimming always end, and never panic. That leaves out running out of stack or memory.
+- Reading, printing and combining masks, `can_combine`, `coverage`, trimming and `find_overlooked` always end, and never panic. That leaves out running out of stack or memory.
 
 ## What's only tested
 - Splitting text into patterns, and spelling them out again. That includes which texts are accepted, and refusing half of a surrogate pair in a key.

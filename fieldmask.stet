@@ -9,7 +9,7 @@ part src/laws
 import json { Tree }
 
 import ./src/document { is_readable, is_strict, is_text_of, is_written }
-import ./src/overlooked
+import ./src/overlooked { is_no_later, is_overlooked }
 import ./src/rules
 import ./src/syntax
 import ./src/trie { Node, Route, route_of }
@@ -298,6 +298,17 @@ pub fn Mask.trim_json(self, source: [u8], options: json.Options = json.Options {
 // differently from a key that it doesn't name. Check a policy before intersecting it with a
 // request, which can erase the mistaken key.
 pub fn Mask.find_overlooked(self, document: Tree) -> List<Text>? {
+  // What's returned is overlooked, and nothing before it is. If there's none, nothing at all is.
+  claim if result is some(path) { is_overlooked(@root, document, route_of(path)) }
+  claim every other: List<Text> {
+    if is_overlooked(@root, document, route_of(other)) {
+      result is some(path) and is_no_later(document, route_of(path), route_of(other))
+    }
+  }
+
+  claim terminates
+  claim never panics except ["deep recursion"]
+
   overlooked.find(@root, document, [])
 }
 
