@@ -20,7 +20,7 @@ fn main() {
 }
 ```
 
-demo/main.stet is a longer example, with a policy and a cache.
+demo/main.stet is a longer example, with a cache, and a policy that it checks before it answers any request.
 
 ## Writing a mask
 A mask is patterns with commas between them. A pattern selects what it matches and everything under that. After a `-` it's an exception, and the last pattern that matches a path decides.

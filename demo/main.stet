@@ -1,6 +1,7 @@
 // A program that uses the package. It answers clients' requests for parts of a user's record, never
 // shows what its policy hides, and only reads the record again if the last answer isn't enough.
 import fieldmask { Mask }
+import json
 
 const record = `{"profile": {"name": "Ann", "photos": ["beach.png"], "password": "hunter2"},`
   + ` "friends": [{"name": "Bo", "phone": "555-0100"}, {"name": "Cy", "phone": "555-0101"}]}`
@@ -26,16 +27,34 @@ fn Cache.respond(edit self, request: Str, allowed: Mask) -> Text {
   answer
 }
 
+type Overlooks { path: List<Text> }
+
+Overlooks is Shown {
+  fn text(self) -> Text {
+    "the policy overlooks {fieldmask.path_text(@path)}, since an array's items need a *"
+  }
+}
+
+// Answers each request, or none of them if the policy overlooks a member of the record.
+fn serve(allowed: Mask, requests: [Str]) {
+  // Intersecting the policy with a request can erase its mistake, so it's checked by itself first.
+  claim before Cache.respond(_, _, policy) { Mask.find_overlooked(policy, _) returned none }
+
+  if allowed.find_overlooked(json.parse(record).tree()) is some(path) { fail Overlooks { path } }
+
+  var cache = Cache { mask: Mask.nothing(), answer: "\{}" }
+  for request in requests {
+    Console.print("request: {request}")
+    answer = cache.respond(request, allowed) catch e { "refused: {e}" }
+    Console.print("  {answer}")
+  }
+}
+
 fn main() {
   // What's private about a friend is said once, and then moved to where the friends are.
   private_to_friend = Mask.parse("phone").under(fieldmask.parse_pattern("friends.*"))
   allowed = Mask.parse("profile.password").union(private_to_friend).complement()
   Console.print("allowed: {allowed}")
 
-  var cache = Cache { mask: Mask.nothing(), answer: "\{}" }
-  for request in ["profile, -profile.photos", "profile.name", "friends.*.name", "friends[0]"] {
-    Console.print("request: {request}")
-    answer = cache.respond(request, allowed) catch e { "refused: {e}" }
-    Console.print("  {answer}")
-  }
+  serve(allowed, ["profile, -profile.photos", "profile.name", "friends.*.name", "friends[0]"])
 }

@@ -20,6 +20,20 @@ test "the demo hides the password, reuses an answer and refuses a bad request" {
   ]
 }
 
+test "a policy that overlooks the friends' phones answers no request" {
+  var stdout = FakeStdout.new()
+  policy = Mask.parse("$, -friends.phone")
+  with Console = edit stdout {
+    expect serve(policy, ["profile.name", "friends.*.phone"]) fails Overlooks {
+      path: ["friends", "0", "phone"],
+    }
+  }
+
+  expect stdout.out.is_empty()
+  refusal = Overlooks { path: ["friends", "0", "phone"] }
+  expect "{refusal}" == "the policy overlooks friends.0.phone, since an array's items need a *"
+}
+
 // In order, so that this many are within the limits on reading.
 fn numbered(before: Str, after: Str) -> Text {
   List.filled_by(24_000, n => "{before}{n.zero_pad(5)}{after}").join(",")
