@@ -137,8 +137,9 @@ pub fn Mask.union_all(masks: [Mask]) -> Mask {
   if masks.is_empty() { return Mask.nothing() }
   if masks is [mask] { return mask }
 
-  // allow(deep-input): Each call has half as many masks.
   middle = masks.size / 2
+
+  // allow(deep-input): Each call has half as many masks.
   Mask.union_all(masks[..middle]).union(Mask.union_all(masks[middle..]))
 }
 
