@@ -21,6 +21,15 @@ None.
    of an array, directly or through further arrays only, and at that array's path the mask treats
    the member's name differently from a key that it doesn't name.
 10. Joining a list of masks selects exactly the paths that at least one of them does.
+11. An update never changes, moves or removes a stored value whose path isn't selected. The only
+    unselected values that it adds are objects and arrays that lead to a selected one.
+12. Trimming the updated document gives what trimming the body does, apart from the order of members.
+13. Updating a document from itself changes nothing. Updating it from its own trimmed form changes
+    nothing either, or is refused because lengths differ. A mask that trimming refuses for a position
+    is refused here too.
+14. An update is refused only for a text that can't be read, for a position that trimming either
+    document would refuse, or for a clash, in that order. A clash gives the first stored value that
+    clashes, and never a path inside it, since the client may not know what's hidden there.
 
 ## Other rules
 - A wildcard matches exactly one key.
@@ -41,3 +50,10 @@ None.
   against `{"friends":[{"0":1}]}` gives `friends.0.0`.
 - Half of a surrogate pair is refused in a mask, and in any string or name of a document, even in a
   part that would be dropped.
+- If trimming would refuse both documents of an update for a position, the stored one's is given.
+- In an update, the kinds of value that matter are objects, arrays and the rest. An array never
+  stands in for an object whose names are positions, nor the other way round.
+- An array with nothing unselected inside it is replaced, so its items' members are in the body's
+  order.
+- An error in an update's stored text never has `from_request` set, whatever the options say, since
+  it isn't the client's fault. The text is still read by those options.
