@@ -14,6 +14,7 @@ import ./src/rules
 import ./src/syntax
 import ./src/trie { Node, Route, route_of }
 import ./src/trim { has_leaf, has_value, picks_item }
+import ./src/update
 import ./src/work { Budget }
 
 // Enough for a thousand ordinary patterns. A unit of work is about one node of a mask, which
@@ -291,6 +292,19 @@ pub fn Mask.trim_json(self, source: [u8], options: json.Options = json.Options {
   claim never panics except ["deep recursion"]
 
   (try @trim(document.read(source, options))).json()
+}
+
+pub type Clash = update.Clash
+pub type ClashKind = update.ClashKind
+
+// Gives each selected path of `stored` the value that `body` has there, or removes it if there's
+// none. Stored values at unselected paths stay, and the body's are ignored. An array that has
+// something unselected inside it keeps its items, which are paired with the body's by position.
+//
+// It's refused if `trim` would refuse either document, and otherwise for the first clash in the
+// stored document's order.
+pub fn Mask.update(self, stored: Tree, body: Tree) -> Tree fails NamesPosition | Clash {
+  update.update(@root, stored, body)
 }
 
 // Returns the path of the document's first overlooked member, such as `friends.1.phone` for the

@@ -1,0 +1,109 @@
+import fieldmask { Clash, Mask, NamesPosition }
+import json
+
+// The updated document, or the kind and the path of the clash.
+fn updated(mask: Str, stored: Str, body: Str) -> Text {
+  tree = Mask.parse(mask)
+      .update(json.parse(stored).tree(), json.parse(body).tree()) catch Clash(e) {
+    return "{e.kind.name} at {fieldmask.path_text(e.path)}"
+  }
+
+  tree.json()
+}
+
+test "selected members are set, removed and added, and the rest stay" {
+  body = `{"address":{"city":"Oslo","zip":"1"},"name":null,"id":8}`
+  expect updated("name, bio, address.city", `{"id":7,"name":"Ann","bio":"hi"}`, body)
+    == `{"id":7,"name":null,"address":{"city":"Oslo"}}`
+}
+
+test "stored members keep their order at every level, and new ones follow in the body's" {
+  expect updated("$", `{"b":{"y":1,"x":2},"a":3}`, `{"d":4,"a":5,"c":6,"b":{"w":7,"x":8,"y":9}}`)
+    == `{"b":{"y":9,"x":8,"w":7},"a":5,"d":4,"c":6}`
+}
+
+test "an object with something unselected inside it can be changed, but not removed or replaced" {
+  (mask, stored) = ("profile, -profile.role", `{"profile":{"name":"Ann","role":"user"}}`)
+  expect updated(mask, stored, `{"profile":{"role":"admin","nick":"A"}}`)
+    == `{"profile":{"role":"user","nick":"A"}}`
+  expect updated(mask, stored, each(`{}`, `{"profile":null}`, `{"profile":[]}`))
+    == "would_lose at profile"
+  expect updated(mask, `{"profile":{"name":"Ann"}}`, `{}`) == `{}`
+}
+
+test "an unselected value is only in the way of something that's kept" {
+  expect updated("a.b", each(`{"a":null}`, `{"a":[]}`), `{"a":{"b":1}}`) == "in_the_way at a"
+  expect updated("a.b", `{"a":null}`, `{"a":{"c":1}}`) == `{"a":null}`
+  expect updated("a.b", `{}`, `{"a":{"c":1}}`) == `{}`
+  expect updated("a.b", `{"a":{"b":1}}`, `{"a":5}`) == `{"a":{}}`
+  expect updated("a.x, z.x", `{"z":1,"a":2}`, `{"a":{"x":1},"z":{"x":1}}`) == "in_the_way at z"
+}
+
+const friends = `{"friends":[{"name":"Bo"},{"name":"Cy","phone":"1"}]}`
+
+test "items stay in place if one of them has something unselected inside it" {
+  mask = "$, -friends.*.phone"
+  expect updated(mask, friends, `{"friends":[{"name":"Bob","phone":"9"},{"name":"Cyd"}]}`)
+    == `{"friends":[{"name":"Bob"},{"name":"Cyd","phone":"1"}]}`
+  expect updated(mask, friends, `{"friends":[{"name":"Cy"}]}`) == "lengths_differ at friends"
+  expect updated(mask, friends, `{"friends":[]}`) == "would_lose at friends.1"
+
+  body = `{"friends":[{"name":"Cy"},{"name":"Di","phone":"9"}]}`
+  expect updated(mask, `{"friends":[{"name":"Bo"}]}`, body)
+    == `{"friends":[{"name":"Cy"},{"name":"Di"}]}`
+}
+
+test "unselected items stay, and are paired with the body's before those are trimmed" {
+  (mask, body) = ("friends.*.name", `{"friends":[{},{"name":"Di"}]}`)
+  expect updated(mask, friends, `{}`) == `{"friends":[{},{"phone":"1"}]}`
+  expect updated(mask, friends, body) == `{"friends":[{},{"name":"Di","phone":"1"}]}`
+  expect updated(mask, `{}`, body) == `{"friends":[{"name":"Di"}]}`
+
+  expect updated(
+    "*.name",
+    `{"tags":["a"],"pet":{"name":"Rex"}}`,
+    `{"tags":["b","c"],"pet":{"name":"Max"}}`,
+  ) == `{"tags":["a"],"pet":{"name":"Max"}}`
+}
+
+test "a position is refused in either document, before any clash" {
+  expect updated("a.b, c.0", `{"a":1}`, `{"a":{"b":2},"c":[]}`) fails NamesPosition {
+    position: "0",
+  }
+
+  expect updated("c.0", `{"c":[1]}`, `{}`) fails NamesPosition { position: "0" }
+  expect updated("c.0", `{"c":{"0":1}}`, `{"c":{"0":2}}`) == `{"c":{"0":2}}`
+  expect updated("a.0, b.1", `{"b":[]}`, `{"a":[]}`) fails NamesPosition { position: "1" }
+}
+
+test "a clash names the first value, and nothing inside it" {
+  expect updated("$, -a.b.c", `{"a":{"b":{"c":1}}}`, `{}`) == "would_lose at a"
+  expect updated("$, -a.b.c", `{"a":{"b":{"c":1}}}`, `7`) == "would_lose at $"
+  expect updated("*.x", `[1,2]`, `[{"x":1}]`) == "lengths_differ at $"
+  expect updated("*.x", `[{},2,3]`, `[{"x":1},{"x":2},{"x":3}]`) == "in_the_way at 1"
+  expect updated("a.*, -a.*.x", `{"a":[1,{"x":1}]}`, `{"a":5}`) == "would_lose at a.1"
+}
+
+test updated {
+  "$", `{"a":1}`, `null`                          => `null`
+  "", `{"a":1}`, `{"a":2}`                        => `{"a":1}`
+  "a", `7`, `8`                                   => `7`
+  "a", `7`, `{"a":1}`                             => "in_the_way at $"
+  "a.*", `{"a":[1,2]}`, `{}`                      => `{"a":[]}`
+  "a.*", `{"a":[1]}`, `{"a":{"0":2}}`             => "in_the_way at a"
+  "*.x", `[]`, `[1,{"x":1,"y":2}]`                => `[{"x":1}]`
+  "$, -*", `[1]`, `[2,3]`                         => `[1]`
+  "$, -*", `{"0":1}`, `[1]`                       => "would_lose at $"
+  "$, -a.b", `{"a":{"b":{}}}`, `{}`               => "would_lose at a"
+  "$, -a.b", `{"a":1}`, `{"a":{"b":1}}`           => `{"a":{}}`
+  "$, -*.x", `[{"a":1,"b":2}]`, `[{"b":3,"a":4}]` => `[{"b":3,"a":4}]`
+}
+
+test "each clash says what's wrong, and where" {
+  path: List<Text> = ["a.b", "1"]
+  expect fieldmask.ClashKind.all.map(kind => "{Clash { kind, path }}") == [
+    `the update would lose something unselected inside "a.b".1`,
+    `another kind of value is in the way at "a.b".1`,
+    `the arrays' lengths differ at "a.b".1`,
+  ]
+}
