@@ -1,0 +1,219 @@
+// Tries updates of drawn documents against a plain version, and against the rules that must hold.
+import fieldmask { Clash, Mask }
+import json { Tree }
+
+import ./model { Formula, Pattern }
+
+// The model's formulas name only `a` and `b`.
+type Key = a | b | c
+
+// A stored value and a body's, either of which may be absent. Documents that were drawn apart would
+// seldom have the same shape for more than a level.
+type Pair =
+  | leaves
+  | lists(Items)
+  | objects(Members)
+  | only_stored(Pair)
+  | only_sent(Pair)
+  | unrelated(Pair, Pair)
+
+type Items = List<Pair> where it.size <= 3
+type Members = List<(Key, Pair)> where it.size <= 3
+
+// The body has its members in the opposite order.
+fn Pair.side(self, is_body: Bool) -> Tree? {
+  match self {
+    :leaves => if is_body { Tree.null } else { json.from_int(1) }
+    :lists(items) => Tree.list(items.filter_map(item => item.side(is_body)))
+    :objects(members) => {
+      var object = json.from_members([])
+      for (key, member) in if is_body { members.reversed() } else { copy members } {
+        if member.side(is_body) is some(value) { _ = object.put(key.name, value) }
+      }
+
+      object
+    }
+    :only_stored(pair) => if is_body { none } else { pair.side(is_body) }
+    :only_sent(pair) => if is_body { pair.side(is_body) } else { none }
+    :unrelated(stored, sent) => if is_body { sent.side(is_body) } else { stored.side(is_body) }
+  }
+}
+
+// Drawn values are often shallow, so two are put together in several ways.
+fn documents(x: Pair, y: Pair) -> List<(Tree, Tree)> {
+  (list, object) = (Pair.lists([x, y]), Pair.objects([(:b, x), (:a, y)]))
+  pairs: List<Pair> = [
+    x,
+    list,
+    object,
+    :lists([object, :objects([(:a, x), (:c, y)])]),
+    :objects([(:a, list), (:c, x), (:b, object)]),
+    :objects([(:a, :lists([object, :only_sent(y)]))]),
+    :objects([(:b, :unrelated(list, object)), (:a, :only_stored(object))]),
+    :lists([x, :unrelated(y, list)]),
+  ]
+  pairs.map(pair => (pair.side(false) else :null, pair.side(true) else :null))
+}
+
+// A drawn formula often selects nothing or everything, and seldom reaches into an array's items. So
+// it's also tried with patterns added and taken away.
+fn formulas(drawn: Formula, pattern: Pattern) -> List<Formula> {
+  extras: List<Pattern> = [pattern, [:star, :a], [:a, :star], [:star, :star], [:star, :star, :b]]
+  var all: List<Formula> = [drawn]
+  for extra in extras {
+    added = Formula.either(drawn, :pattern(extra))
+    all += [added, :opposite(added)]
+  }
+
+  all
+}
+
+// An object's members, or an array's items with their positions as keys.
+fn parts(tree: Tree?) -> List<(Text, Tree)> {
+  match tree {
+    some(:object(fields)) =>
+      List.filled_by(fields.names.size, i => (fields.names[i], fields.values[i]))
+    some(:list(items)) => List.filled_by(items.size, i => ("{i}", items[i]))
+    else => []
+  }
+}
+
+fn part(tree: Tree?, key: Text) -> Tree? { (try parts(tree).first_where(part => part.0 == key)).1 }
+
+fn kind(tree: Tree?) -> Str {
+  match tree {
+    some(:object(_)) => "object"
+    some(:list(_)) => "array"
+    some(_) => "leaf"
+    none => "nothing"
+  }
+}
+
+// A value of the same kind as `tree`, with other parts.
+fn with_parts(tree: Tree, parts: [(Text, Tree)]) -> Tree {
+  match tree {
+    :object(_) => json.from_members(parts.map(part => (part.0[..], part.1)))
+    :list(_) => :list(parts.map(part => part.1))
+    else => tree
+  }
+}
+
+// The full path of each value inside `tree`.
+fn paths_inside(tree: Tree, path: List<Text>) -> List<List<Text>> {
+  var paths = List<List<Text>>()
+  for (key, inner) in parts(tree) { paths += [path + [key]] + paths_inside(inner, path + [key]) }
+  paths
+}
+
+fn plain_trim(formula: Formula, tree: Tree?, path: List<Text>) -> Tree? {
+  kept = parts(tree)
+    .filter_map(((key, inner)) => { (key, try plain_trim(formula, inner, path + [key])) })
+
+  if formula.selects(path) or not kept.is_empty() { with_parts(try tree, kept) } else { none }
+}
+
+// Follows the ticket's words, and asks the formula about the full path of every value.
+fn plain_update(formula: Formula, stored: Tree?, body: Tree?, path: List<Text>) -> Tree? {
+  kept = plain_trim(formula, body, path)
+  value = stored else return kept
+  has_unselected = paths_inside(value, path).any(inner => not formula.selects(inner))
+  var sent = body
+
+  if kind(stored) != kind(body) or kind(stored) == "leaf" {
+    if formula.selects(path) and has_unselected { fail Clash { kind: :would_lose, path } }
+    if formula.selects(path) { return kept }
+    if kept is not none { fail Clash { kind: :in_the_way, path } }
+    sent = none
+  } else if value is :list(items) {
+    if not has_unselected { return with_parts(value, parts(kept)) }
+    if parts(kept).is_empty() {
+      sent = none
+    } else if parts(body).size != items.size {
+      fail Clash { kind: :lengths_differ, path }
+    }
+  }
+
+  var keys = parts(stored).map(part => part.0), updated = List<(Text, Tree)>()
+  for (key, _) in parts(sent) { keys.push_unique(key) }
+  for key in keys {
+    inner = plain_update(formula, part(stored, key), part(sent, key), path + [key]) else continue
+    updated.push((key, inner))
+  }
+
+  with_parts(value, updated)
+}
+
+type Outcome = updated(Text) | refused(Clash)
+
+test "updating agrees with a plain version" (drawn: Formula, pattern: Pattern, x: Pair, y: Pair) {
+  for formula in formulas(drawn, pattern) {
+    mask = formula.mask()
+    for (stored, body) in documents(x, y) {
+      real: Outcome = :updated(mask.update(stored, body).json()) catch Clash(e) { :refused(e) }
+      plain: Outcome = :updated(
+        (plain_update(formula, stored, body, []) else :null).json()
+      ) catch e {
+        :refused(e)
+      }
+
+      expect real == plain
+    }
+  }
+}
+
+fn value_at(tree: Tree?, path: [Text]) -> Tree? {
+  if path.is_empty() { tree } else { value_at(part(tree, path[0]), path[1..]) }
+}
+
+// The unselected values in the document's order, each without what's inside it.
+fn unselected(formula: Formula, tree: Tree) -> List<(List<Text>, Tree)> {
+  paths = [List<Text>()] + paths_inside(tree, [])
+  paths
+    .filter(path => not formula.selects(path))
+    .filter_map(path => (path, with_parts(try value_at(tree, path), [])))
+}
+
+fn sorted(take tree: Tree?) -> Tree? {
+  var value = try tree
+  value.sort()
+  value
+}
+
+test "an update leaves what's unselected, and trims as the body does" (
+  drawn: Formula,
+  pattern: Pattern,
+  x: Pair,
+  y: Pair,
+) {
+  for formula in formulas(drawn, pattern) {
+    mask = formula.mask()
+    for (stored, body) in documents(x, y) {
+      updated = mask.update(stored, body) catch Clash(_) { continue }
+      (before, after) = (unselected(formula, stored), unselected(formula, updated))
+      expect after.filter(value => before.has(value)) == before
+      for (path, _) in after.filter(value => not before.has(value)) {
+        added = value_at(updated, path) else panic("it was found there")
+        expect paths_inside(added, path).any(inner => formula.selects(inner))
+      }
+
+      expect sorted(mask.trim(updated)) == sorted(mask.trim(body))
+    }
+  }
+}
+
+test "a document isn't changed by itself, or by its trimmed form" (
+  drawn: Formula,
+  pattern: Pattern,
+  x: Pair,
+  y: Pair,
+) {
+  for formula in formulas(drawn, pattern) {
+    mask = formula.mask()
+    for (stored, _) in documents(x, y) {
+      expect mask.update(stored, stored) == stored
+      trimmed = mask.trim(stored) else continue
+      updated = mask.update(stored, trimmed) catch Clash { kind: :lengths_differ, .. } { continue }
+      expect updated == stored
+    }
+  }
+}
