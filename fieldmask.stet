@@ -307,6 +307,35 @@ pub fn Mask.update(self, stored: Tree, body: Tree) -> Tree fails NamesPosition |
   update.update(@root, stored, body)
 }
 
+// Which of an update's texts can't be read. One is the service's fault, and the other the client's.
+pub type Unreadable = stored(json.Error) | body(json.Error)
+
+pub Unreadable is Shown {
+  fn text(self) -> Text {
+    match self {
+      :stored(error) => "can't read the stored document: {error}"
+      :body(error) => "can't read the body: {error}"
+    }
+  }
+}
+
+// The same as `update`, for documents that are text. Each is read as `trim_json` would, the stored
+// one first, and numbers are kept exactly as they're written.
+pub fn Mask.update_json(
+  self,
+  stored: [u8],
+  body: [u8],
+  options: json.Options = json.Options {},
+) -> Text fails Unreadable | NamesPosition | Clash {
+  // With `from_request` left on, a handler that passed this error on would blame the client.
+  stored_tree = document.read(stored, options) catch error {
+    fail Unreadable.stored(json.Error { ..error, from_request: false })
+  }
+
+  body_tree = document.read(body, options) catch error { fail Unreadable.body(error) }
+  @update(stored_tree, body_tree).json()
+}
+
 // Returns the path of the document's first overlooked member, such as `friends.1.phone` for the
 // mask `$, -friends.phone`. A member is overlooked if its object is an item of an array, directly
 // or through further arrays only, and at that array's path the mask treats the member's name

@@ -1,4 +1,4 @@
-import fieldmask { Clash, Mask, NamesPosition }
+import fieldmask { Clash, Mask, NamesPosition, Unreadable }
 import json
 
 // The updated document, or the kind and the path of the clash.
@@ -106,4 +106,59 @@ test "each clash says what's wrong, and where" {
     `another kind of value is in the way at "a.b".1`,
     `the arrays' lengths differ at "a.b".1`,
   ]
+}
+
+test "as text, numbers stay as they were written" {
+  expect Mask.parse("b").update_json(`{"a":1.10,"b":0}`, `{"b":1e400}`) == `{"a":1.10,"b":1e400}`
+}
+
+test "a text that can't be read is named, the stored one first" {
+  mask = Mask.parse("b")
+  deep = "[".repeat(101) + "]".repeat(101)
+  bad = each(`{"b":1,"c":"\ud83d"}`, `{"b":1,"b":2}`, "", deep)
+  expect mask.update_json(`{"a":1.10,"b":0}`, bad) fails Unreadable.body(_)
+  expect mask.update_json("\{", bad) fails Unreadable.stored(_)
+  expect mask.update_json(bad, `{"b":1}`) fails Unreadable.stored(_)
+}
+
+test "both texts are read before a position or a clash is refused" {
+  mask = Mask.parse("a.b, c.0")
+  expect mask.update_json(`{"c":[]}`, "\{") fails Unreadable.body(_)
+  expect mask.update_json(`{"a":1,"c":[]}`, `{"a":{"b":2}}`) fails NamesPosition { position: "0" }
+  expect mask.update_json(`{"a":1}`, `{"a":{"b":2}}`) fails Clash { kind: :in_the_way, path: ["a"] }
+}
+
+test "the options are for both texts" {
+  mask = Mask.parse("b")
+  lenient = json.Options { allow_comments: true, allow_duplicates: true }
+  expect mask.update_json(`{"a":1,/* \ud83d */"a":2,}`, `{"b":1,"b":2} // \ud83d`, lenient)
+    == `{"a":2,"b":2}`
+
+  shallow = json.Options { max_depth: 1, keep_deeper_raw: each(false, true) }
+  expect mask.update_json(`{"a":[[]]}`, `{}`, shallow) fails Unreadable.stored(_)
+  expect mask.update_json(`{}`, `{"a":[[]]}`, shallow) fails Unreadable.body(_)
+}
+
+test "only the body's error blames the client" {
+  (mask, options) = (Mask.everything(), json.Options { from_request: true })
+  bad = each("\{", `"\ud83d"`)
+  expect mask.update_json(bad, "1", options) fails Unreadable.stored(json.Error {
+    from_request: false,
+    ..,
+  })
+
+  expect mask.update_json("1", bad, options) fails Unreadable.body(json.Error {
+    from_request: true,
+    ..,
+  })
+}
+
+test "an unreadable text's message says which it is" {
+  for (stored, body, start) in [
+    ("\{", "1", "can't read the stored document: "),
+    ("1", "\{", "can't read the body: "),
+  ] {
+    message = Mask.everything().update_json(stored, body) catch e { "{e}" }
+    expect message.starts_with(start)
+  }
 }
