@@ -42,22 +42,30 @@ pub fn update(node: Node, stored: Tree, body: Tree) -> Tree fails NamesPosition 
   _ = trim(node, stored)
   _ = trim(node, body)
 
-  update_value(node, stored, body) else panic("a value is only removed if the body has none there")
+  update_value(node, stored, body, [])
+    else panic("a value is only removed if the body has none there")
 }
 
-// Returns none if the value is removed.
-fn update_value(node: Node, stored: Tree, body: read Tree?) -> Tree? fails NamesPosition | Clash {
+// Returns none if the value is removed. `trail` is what `find_hidden` gives for `stored`, or empty
+// if that isn't known yet. Without it, nested arrays would be searched again at every level.
+fn update_value(node: Node, stored: Tree, body: read Tree?, trail: [Int]) -> Tree?
+    fails NamesPosition | Clash {
   if node is :whole(false) { return stored }
 
   // allow(deep-input): It goes no deeper than the stored document, which its reader has limited.
   if body is some(sent) {
-    if stored is :object(_) and sent is :object(_) { return update_object(node, stored, sent) }
-    if stored is :list(items) and sent is :list(others) { return update_array(node, items, others) }
+    if stored is :object(_) and sent is :object(_) {
+      return update_object(node, stored, sent, trail)
+    }
+
+    if stored is :list(_) and sent is :list(items) {
+      return update_array(node, stored, items, trail)
+    }
   }
 
   kept = if body is some(sent) { trim(node, sent) } else { none }
   if node.has_root() {
-    if has_hidden(node, stored) { fail Clash { kind: :would_lose, path: [] } }
+    if not find_hidden(node, stored).is_empty() { fail Clash { kind: :would_lose, path: [] } }
     return kept
   }
 
@@ -65,59 +73,54 @@ fn update_value(node: Node, stored: Tree, body: read Tree?) -> Tree? fails Names
 
   // The value stays, and what's selected inside it goes.
   match stored {
-    :object(_) => update_object(node, stored, json.from_members([]))
-    :list(items) => update_array(node, items, [])
+    :object(_) => update_object(node, stored, json.from_members([]), trail)
+    :list(_) => update_array(node, stored, [], trail)
     else => stored
   }
 }
 
-fn update_object(node: Node, stored: Tree, body: Tree) -> Tree fails NamesPosition | Clash {
+fn update_object(node: Node, stored: Tree, body: Tree, trail: [Int]) -> Tree
+    fails NamesPosition | Clash {
   var updated = json.from_members([])
-  for name in names(stored) {
-    member = stored.get(name) else panic("an object has each of its own names")
-    value = update_value(node.child(name), member, body.get(name)) catch Clash(clash) {
+  for at, name in names(stored) {
+    value = update_value(
+      node.child(name),
+      values(stored)[at],
+      body.get(name),
+      follow(trail, at),
+    ) catch Clash(clash) {
       fail clash.under(name)
     }
 
     if take value is some(kept) { _ = updated.put(name, kept) }
   }
 
-  for name in names(body) {
+  for at, name in names(body) {
     if stored.get(name) is not none { continue }
-    member = body.get(name) else panic("an object has each of its own names")
-    if trim(node.child(name), member) is some(kept) { _ = updated.put(name, kept) }
+    if trim(node.child(name), values(body)[at]) is some(kept) { _ = updated.put(name, kept) }
   }
 
   updated
 }
 
-fn names(tree: Tree) -> [Text] {
-  if tree is :object(fields) { fields.names } else { [] }
-}
-
-fn update_array(node: Node, stored: [Tree], body: [Tree]) -> Tree fails NamesPosition | Clash {
-  item_node = node.others()
-  var updated = List<Tree>()
-  if not stored.any(item => is_or_has_hidden(item_node, item)) {
-    for item in body {
-      if trim(item_node, item) is some(kept) { updated.push(kept) }
-    }
-
-    return :list(updated)
-  }
+fn update_array(node: Node, stored: Tree, body: [Tree], known: [Int]) -> Tree
+    fails NamesPosition | Clash {
+  trail = if known.is_empty() { find_hidden(node, stored) } else { copy known }
+  if trail.is_empty() { return :list(trim_items(node, body)) }
 
   // A body's item that trimming drops has the effect of none at all. So with equal lengths, there's
   // no need to ask whether any is kept.
-  is_paired = stored.size == body.size
-  if not is_paired {
-    for item in body {
-      if trim(item_node, item) is not none { fail Clash { kind: :lengths_differ, path: [] } }
-    }
+  is_paired = values(stored).size == body.size
+  if not is_paired and not trim_items(node, body).is_empty() {
+    fail Clash { kind: :lengths_differ, path: [] }
   }
 
-  for at, item in stored {
+  var updated = List<Tree>()
+  for at, item in values(stored) {
     sent: read Tree? = if is_paired { body.get(at) } else { none }
-    value = update_value(item_node, item, sent) catch Clash(clash) { fail clash.under("{at}") }
+    value = update_value(node.others(), item, sent, follow(trail, at)) catch Clash(clash) {
+      fail clash.under("{at}")
+    }
 
     // An item is only removed if all are selected and the body has none. Then another has something
     // hidden inside it, and the update is refused. So no item ever moves.
@@ -127,20 +130,46 @@ fn update_array(node: Node, stored: [Tree], body: [Tree]) -> Tree fails NamesPos
   :list(updated)
 }
 
-// Whether anything inside `tree` is hidden.
-fn has_hidden(node: Node, tree: Tree) -> Bool {
-  if node is :whole(true) { return false }
-
-  // allow(deep-input): It goes no deeper than the longest pattern in the node.
-  match tree {
-    :object(fields) => any at, name in fields.names {
-      is_or_has_hidden(node.child(name), fields.values[at])
-    }
-    :list(items) => items.any(item => is_or_has_hidden(node.others(), item))
-    else => false
+fn trim_items(node: Node, items: [Tree]) -> List<Tree> fails NamesPosition {
+  var kept = List<Tree>()
+  for item in items {
+    if trim(node.others(), item) is some(value) { kept.push(value) }
   }
+
+  kept
 }
 
-fn is_or_has_hidden(node: Node, tree: Tree) -> Bool {
-  not node.has_root() or has_hidden(node, tree)
+// Returns the index at each level on the way to the first hidden value inside `tree`, or an empty
+// list if there's none.
+fn find_hidden(node: Node, tree: Tree) -> List<Int> {
+  if node is :whole(true) { return [] }
+
+  for at, value in values(tree) {
+    child = if tree is :object(fields) { node.child(fields.names[at]) } else { node.others() }
+    if not child.has_root() { return [at] }
+
+    // allow(deep-input): It goes no deeper than the longest pattern in the node.
+    rest = find_hidden(child, value)
+    if not rest.is_empty() { return [at] + rest }
+  }
+
+  []
+}
+
+// The rest of a trail, if it goes through the member or item at `at`.
+fn follow(trail: [Int], at: Int) -> [Int] {
+  if trail.first() == at { trail[1..] } else { [] }
+}
+
+fn names(tree: Tree) -> [Text] {
+  if tree is :object(fields) { fields.names } else { [] }
+}
+
+// An object's members, or an array's items.
+fn values(tree: Tree) -> [Tree] {
+  match tree {
+    :object(fields) => fields.values
+    :list(items) => items
+    else => []
+  }
 }
