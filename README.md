@@ -1,5 +1,5 @@
 # fieldmask
-Selections of paths in nested data, with wildcards and exceptions. A mask is a set of paths. You can join, intersect, subtract and complement masks, move one under a prefix, ask whether one covers another, and trim a JSON document to fit.
+Selections of paths in nested data, with wildcards and exceptions. A mask is a set of paths. You can join, intersect, subtract and complement masks, move one under a prefix, ask whether one covers another, trim a JSON document to fit, and update one through a mask.
 
 Add the package to a program with `stet add PATH/TO/THIS/FOLDER local/fieldmask`.
 
@@ -20,7 +20,7 @@ fn main() {
 }
 ```
 
-demo/main.stet is a longer example, with a cache, and a policy that it checks before it answers any request.
+demo/main.stet is a longer example, with a cache, writes, and policies that it checks before it uses them.
 
 ## Writing a mask
 A mask is patterns with commas between them. A pattern selects what it matches and everything under that. After a `-` it's an exception, and the last pattern that matches a path decides.
@@ -64,6 +64,7 @@ Check a policy before you intersect it with a request, since that can erase the 
 | `a == b`, `a.is_empty()` | Compares the paths that masks select. A mask can be a Map's key |
 | `a.coverage(b)` | `:covered`, or `:misses(path)` with a path that `b` selects and `a` doesn't. `a.covers(b)` gives a Bool |
 | `a.trim(tree)`, `a.trim_json(text)` | Trims a `json.Tree` or JSON text, and returns none if nothing is left |
+| `a.update(stored, body)`, `a.update_json(stored, body)` | Gives a stored `json.Tree` or JSON text the body's values at the selected paths, or refuses |
 | `a.find_overlooked(tree)` | The path of the first member whose key the mask puts on an array, and not on its items, or none |
 | `"{a}"`, `path_text(path)` | Writes a mask or a path in the syntax above |
 | `a.can_combine(b)` | Whether combining or comparing two masks is cheap (see Limits) |
@@ -72,6 +73,40 @@ Check a policy before you intersect it with a request, since that can erase the 
 A value is kept if its own path is selected, or if something inside it is kept. So `a, -a.b` turns `{"a":{"b":1}}` into `{"a":{}}`, and `friends.*.name` drops a friend who has no name. Members and items stay in their order, and numbers stay as they were written.
 
 Dropping an item renumbers the rest, so a mask can't pick an array's item by position. `friends.0` fails with `NamesPosition` if `friends` is an array, and is an ordinary key if it's an object.
+
+## Updating
+To take a write, intersect the client's mask with what it may change, and update the stored document from its body:
+
+```stet
+policy = Mask.parse("$, -friends.*.phone")
+stored = `{"id": 7, "friends": [{"name": "Bo"}, {"name": "Cy", "phone": "1"}]}`
+body = `{"friends": [{"name": "Bob", "phone": "9"}, {"name": "Cyd"}]}`
+
+// {"id":7,"friends":[{"name":"Bob"},{"name":"Cyd","phone":"1"}]}
+Console.print(Mask.parse("friends").intersection(policy).update_json(stored, body))
+```
+
+- A selected path takes the body's value, and is removed if the body has none there. `null` is an ordinary value.
+- Stored values at unselected paths stay, even objects and arrays that end up empty. The body's are ignored.
+- Where nothing is stored, what trimming keeps of the body is added.
+- Objects are updated member by member. Stored members keep their order, and new ones follow in the body's.
+- An array with nothing unselected inside it gets the items that trimming keeps of the body's, however many. Any other keeps its items, and each is updated from the body's item at its position, or from nothing if trimming would keep none of the body's.
+
+That gives arrays with something unselected inside them two limits:
+- Items are paired by position, so a client that reorders them goes unnoticed. Swapping the two friends above would give Cy's phone to Bob.
+- Nobody can add or remove an item through that mask. Where the items themselves aren't selected, as with `friends.*.name`, that goes for any array that isn't empty.
+
+An update fails with `NamesPosition` if trimming either document would. Otherwise it only fails with a `Clash`, which has a `kind` and a `path`:
+
+| Kind | When |
+|-|-|
+| `:would_lose` | A selected object or array has something unselected inside it, and the body has nothing there, or another kind of value |
+| `:in_the_way` | Trimming keeps something of the body's at an unselected path, where another kind of value is stored, even `null` |
+| `:lengths_differ` | An array has something unselected inside it, trimming would keep some of the body's items, and the arrays aren't equally long before trimming |
+
+You get the first in the stored document's order, with a value before what's inside it. Its path has real positions, and never goes inside that value, since the client may not know what's hidden there.
+
+`update_json` takes the same options as `trim_json`, and first reads both texts by the same rules (see Limits). If it can't, it fails with `Unreadable.stored(error)`, which is the service's fault, or else `Unreadable.body(error)`, which is the client's. Numbers stay as they were written. The result has the hidden values too, so trim it before you show it to the client.
 
 ## Limits
 Wildcards multiply, so a few dozen short patterns can describe a mask that wouldn't fit in memory. `Mask.parse` takes two limits, which you can change:
@@ -105,8 +140,9 @@ To join thousands of masks, use `Mask.union_all`, since each `union` copies the 
 - That `max_work`, `max_depth` and `can_combine` bound a finished mask's size and depth, which is what keeps it from filling memory or the stack.
 - The time and memory that hostile masks take to read, print, trim and check with (test/costs.stet and test/large.stet).
 - That `union_all` joins 16,000 one-key masks in under a second.
+- All that's said of `update` and `update_json`, and the time that they take (test/update_costs.stet).
 - That a covered request can be answered from the earlier answer.
 - That what a comment says never changes `trim_json`'s answer, and never hides half of a surrogate pair in a string.
 - `trim_json` with the other two options above, on a few examples. With `allow_duplicates`, a repeated name keeps only its last value. With `keep_deeper_raw`, a document that's too deep is still refused.
 
-The tests also compare the operations, reading, trimming and `find_overlooked` with plain versions, on random masks and documents.
+The tests also compare the operations, reading, trimming, updating and `find_overlooked` with plain versions, on random masks and documents.

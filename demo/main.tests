@@ -1,6 +1,6 @@
 import system { FakeLog, FakeStdout }
 
-test "the demo hides the password, reuses an answer and refuses a bad request" {
+test "the demo hides the password, reuses an answer, refuses a bad request and takes writes" {
   var stdout = FakeStdout.new()
   code = with Console = edit stdout, Log = FakeLog.new() { main() }
   expect code == 0
@@ -17,6 +17,13 @@ test "the demo hides the password, reuses an answer and refuses a bad request" {
     `  {"friends":[{"name":"Bo"},{"name":"Cy"}]}`,
     "request: friends[0]",
     "  refused: expected a comma at byte 7",
+    "writable: $, -friends.*.phone, -profile.password, -profile.photos",
+    `write: profile from {"profile":{"name":"Anna","password":"x"}}`,
+    `  {"profile":{"name":"Anna","photos":["beach.png"]},"friends":[{"name":"Bo"},{"name":"Cy"}]}`,
+    `write: friends from {"friends":[{"name":"Bob"},{"name":"Cy"}]}`,
+    `  {"profile":{"name":"Anna","photos":["beach.png"]},"friends":[{"name":"Bob"},{"name":"Cy"}]}`,
+    `write: friends from {"friends":[{"name":"Cy"}]}`,
+    "  refused: the arrays' lengths differ at friends",
   ]
 }
 
@@ -32,6 +39,34 @@ test "a policy that overlooks the friends' phones answers no request" {
   expect stdout.out.is_empty()
   refusal = Overlooks { path: ["friends", "0", "phone"] }
   expect "{refusal}" == "the policy overlooks friends.0.phone, since an array's items need a *"
+}
+
+test "no write changes what the policy protects, and one that's refused changes nothing" {
+  policy = Mask.parse("$, -profile.password, -friends.*.phone")
+  stored = with Console = FakeStdout.new() {
+    take_writes(policy, policy, [
+      Write { mask: "$", body: `{"profile":{"password":"x"},"friends":[{"phone":"9"},{"age":1}]}` },
+      Write { mask: "$", body: `{"profile":{"name":"Eve"}}` },
+      Write { mask: "$", body: `{"profile":` },
+      Write { mask: "friends.0", body: `{}` },
+      Write { mask: "friends[0]", body: `{}` },
+    ])
+  }
+
+  expect stored
+    == `{"profile":{"password":"hunter2"},`
+      + `"friends":[{"phone":"555-0100"},{"phone":"555-0101","age":1}]}`
+}
+
+test "a policy that overlooks the friends' phones takes no write" {
+  var stdout = FakeStdout.new()
+  (right, wrong) = (Mask.parse("$, -friends.*.phone"), Mask.parse("$, -friends.phone"))
+  (allowed, writable) = each((right, wrong), (wrong, right))
+  with Console = edit stdout {
+    expect take_writes(allowed, writable, [Write { mask: "$", body: `{}` }]) fails Overlooks { .. }
+  }
+
+  expect stdout.out.is_empty()
 }
 
 // In order, so that this many are within the limits on reading.
