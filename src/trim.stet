@@ -5,7 +5,7 @@
 
 must only panic explicitly
 
-part exact
+part exact, places
 
 import json { Tree }
 
@@ -26,6 +26,7 @@ NamesPosition is Shown {
 pub fn trim(node: Node, tree: Tree) -> Tree? fails NamesPosition {
   claim if succeeds { is_trimmed(node, tree, result) }
   claim if succeeds { is_exact(node, tree, result) }
+  claim if succeeds { trims_to(node, tree, result) }
   claim if succeeds {
     every position: Text { not picks_item(node, tree, position) }
   }
@@ -36,6 +37,7 @@ pub fn trim(node: Node, tree: Tree) -> Tree? fails NamesPosition {
 
   if node is :whole(is_full) {
     proof whole_is_exact(node, tree)
+    proof whole_trims_to(node, tree)
 
     return if is_full { some(tree) } else { none }
   }
@@ -52,6 +54,7 @@ fn trim_object(node: Node, object: Tree, names: [Text]) -> Tree? fails NamesPosi
   proved require node is :split(_) and object is :object(fields) and fields.names == names
   claim if succeeds { is_trimmed(node, object, result) }
   claim if succeeds { is_exact(node, object, result) }
+  claim if succeeds { trims_to(node, object, result) }
   claim if succeeds {
     every position: Text { not picks_item(node, object, position) }
   }
@@ -67,6 +70,7 @@ fn trim_object(node: Node, object: Tree, names: [Text]) -> Tree? fails NamesPosi
       if names[..at].has(key) {
         object.member_named(key) is some(member)
           and is_trimmed(node.after(:key(key)), member, kept.member_named(key))
+          and trims_to(node.after(:key(key)), member, kept.member_named(key))
       } else {
         kept.member_named(key) is none
       }
@@ -89,6 +93,7 @@ fn trim_array(node: Node, items: [Tree]) -> Tree? fails NamesPosition {
   proved require node is :split(_)
   claim if succeeds { is_trimmed(node, :list(items), result) }
   claim if succeeds { is_exact(node, :list(items), result) }
+  claim if succeeds { trims_to(node, Tree.list(items), result) }
   claim if succeeds {
     every position: Text { not picks_item(node, :list(items), position) }
   }
@@ -112,10 +117,12 @@ fn trim_array(node: Node, items: [Tree]) -> Tree? fails NamesPosition {
 
     invariant kept.size == wanted_before(node, :list(items), at)
     invariant every i in 0..at { is_in_place(node, :list(items), :list(kept), i) }
+    invariant items_trim_to(node, items[..at], kept)
 
     if trim(node.others(), item) is some(value) { kept.push(value) }
   }
 
+  proof array_trims_to(node, items, kept)
   if kept.is_empty() and not node.has_root() { none } else { some(Tree.list(kept)) }
 }
 
