@@ -304,6 +304,21 @@ pub type ClashKind = update.ClashKind
 // It's refused if `trim` would refuse either document, and otherwise for the first clash in the
 // stored document's order.
 pub fn Mask.update(self, stored: Tree, body: Tree) -> Tree fails NamesPosition | Clash {
+  // Each member and item is updated by those rules, apart from the order of members.
+  claim if succeeds { update.is_update(@root, stored, body, result) }
+
+  // It's refused for a position exactly when trimming one of the documents would be.
+  claim if fails NamesPosition(refusal) {
+    picks_item(@root, stored, refusal.position) or picks_item(@root, body, refusal.position)
+  } else {
+    every position: Text {
+      not picks_item(@root, stored, position) and not picks_item(@root, body, position)
+    }
+  }
+
+  claim terminates
+  claim never panics except ["deep recursion"]
+
   update.update(@root, stored, body)
 }
 

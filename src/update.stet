@@ -4,11 +4,16 @@
 
 must only panic explicitly
 
+part updated
+
 import json { Tree }
 
 import ./syntax
 import ./trie { Node, Step }
-import ./trim { NamesPosition, trim }
+import ./trim {
+  NamesPosition, is_kept, items_of, items_trim_to, kept_items, member_of, picks_item, shell, trim,
+  trims_to,
+}
 
 pub type ClashKind =
   // A selected object or array has something unselected inside it, and the body has nothing there,
@@ -38,6 +43,17 @@ Clash is Shown {
 fn Clash.under(self, key: Str) -> Clash { Clash { kind: @kind, path: trie.prepend(key, @path) } }
 
 pub fn update(node: Node, stored: Tree, body: Tree) -> Tree fails NamesPosition | Clash {
+  claim if succeeds { is_update(node, stored, body, result) }
+  claim if fails NamesPosition(refusal) {
+    picks_item(node, stored, refusal.position) or picks_item(node, body, refusal.position)
+  } else {
+    every position: Text {
+      not picks_item(node, stored, position) and not picks_item(node, body, position)
+    }
+  }
+
+  claim terminates
+
   // A position is refused before any clash, even in a part that the update wouldn't look at.
   _ = trim(node, stored)
   _ = trim(node, body)
@@ -50,6 +66,15 @@ pub fn update(node: Node, stored: Tree, body: Tree) -> Tree fails NamesPosition 
 // if that isn't known yet. Without it, nested arrays would be searched again at every level.
 fn update_value(node: Node, stored: Tree, body: read Tree?, trail: [Int]) -> Tree?
     fails NamesPosition | Clash {
+  proved require is_trail(node, stored, trail)
+  claim if succeeds { is_update(node, stored, body, result) }
+  claim if fails NamesPosition(refusal) {
+    body is some(sent) and picks_item(node, sent, refusal.position)
+  }
+
+  claim terminates
+  decreases (stored.weight(), 1)
+
   if node is :whole(false) { return stored }
 
   // allow(deep-input): It goes no deeper than the stored document, which its reader has limited.
@@ -81,8 +106,31 @@ fn update_value(node: Node, stored: Tree, body: read Tree?, trail: [Int]) -> Tre
 
 fn update_object(node: Node, stored: Tree, body: Tree, trail: [Int]) -> Tree
     fails NamesPosition | Clash {
+  proved require stored is :object(_) and body is :object(_) and is_trail(node, stored, trail)
+  claim if succeeds {
+    result is :object(_) and are_members_updated(node, stored, body, result)
+  }
+
+  claim if fails NamesPosition(refusal) { picks_item(node, body, refusal.position) }
+  claim terminates
+  decreases (stored.weight(), 0)
+
   var updated = json.from_members([])
   for at, name in names(stored) {
+    invariant updated is :object(_)
+    invariant every key: Text {
+      if names(stored)[..at].has(key) {
+        is_update(
+          node.after(:key(key)),
+          member_of(stored, key),
+          member_of(body, key),
+          member_of(updated, key),
+        )
+      } else {
+        member_of(updated, key) is none
+      }
+    }
+
     value = update_value(
       node.child(name),
       values(stored)[at],
@@ -96,6 +144,20 @@ fn update_object(node: Node, stored: Tree, body: Tree, trail: [Int]) -> Tree
   }
 
   for at, name in names(body) {
+    invariant updated is :object(_)
+    invariant every key: Text {
+      if member_of(stored, key) is not none or names(body)[..at].has(key) {
+        is_update(
+          node.after(:key(key)),
+          member_of(stored, key),
+          member_of(body, key),
+          member_of(updated, key),
+        )
+      } else {
+        member_of(updated, key) is none
+      }
+    }
+
     if stored.get(name) is not none { continue }
     if trim(node.child(name), values(body)[at]) is some(kept) { _ = updated.put(name, kept) }
   }
@@ -105,6 +167,18 @@ fn update_object(node: Node, stored: Tree, body: Tree, trail: [Int]) -> Tree
 
 fn update_array(node: Node, stored: Tree, body: [Tree], known: [Int]) -> Tree
     fails NamesPosition | Clash {
+  proved require stored is :list(_) and is_trail(node, stored, known)
+  claim if succeeds {
+    result is :list(items) and are_items_updated(node, stored, body, items)
+  }
+
+  claim if fails NamesPosition(refusal) {
+    any item in body { picks_item(node.others(), item, refusal.position) }
+  }
+
+  claim terminates
+  decreases (stored.weight(), 0)
+
   trail = if known.is_empty() { find_hidden(node, stored) } else { copy known }
   if trail.is_empty() { return :list(trim_items(node, body)) }
 
@@ -117,6 +191,14 @@ fn update_array(node: Node, stored: Tree, body: [Tree], known: [Int]) -> Tree
 
   var updated = List<Tree>()
   for at, item in values(stored) {
+    invariant if is_paired or not node.others().has_root() {
+      updated.size == at and every i in 0..at {
+        is_update(node.others(), values(stored)[i], partner(stored, body, i), updated.get(i))
+      }
+    } else {
+      every i in 0..at { not has_hidden(node.others(), values(stored)[i]) }
+    }
+
     sent: read Tree? = if is_paired { body.get(at) } else { none }
     value = update_value(node.others(), item, sent, follow(trail, at)) catch Clash(clash) {
       fail clash.under("{at}")
@@ -131,8 +213,15 @@ fn update_array(node: Node, stored: Tree, body: [Tree], known: [Int]) -> Tree
 }
 
 fn trim_items(node: Node, items: [Tree]) -> List<Tree> fails NamesPosition {
+  claim if succeeds { items_trim_to(node, items, result) }
+  claim if fails refusal {
+    any item in items { picks_item(node.others(), item, refusal.position) }
+  }
+
   var kept = List<Tree>()
-  for item in items {
+  for at, item in items {
+    invariant items_trim_to(node, items[..at], kept)
+
     if trim(node.others(), item) is some(value) { kept.push(value) }
   }
 
@@ -142,9 +231,28 @@ fn trim_items(node: Node, items: [Tree]) -> List<Tree> fails NamesPosition {
 // Returns the index at each level on the way to the first hidden value inside `tree`, or an empty
 // list if there's none.
 fn find_hidden(node: Node, tree: Tree) -> List<Int> {
-  if node is :whole(true) { return [] }
+  claim result.is_empty() == not has_hidden(node, tree)
+  claim is_trail(node, tree, result)
+  claim terminates
+  decreases tree.weight()
+
+  if node is :whole(true) {
+    proof everything_hides_nothing(node, tree)
+
+    return []
+  }
 
   for at, value in values(tree) {
+    invariant every i in 0..at {
+      inner = if tree is :object(fields) {
+        node.after(:key(fields.names[i]))
+      } else {
+        node.others()
+      }
+
+      inner.has_root() and not has_hidden(inner, values(tree)[i])
+    }
+
     child = if tree is :object(fields) { node.child(fields.names[at]) } else { node.others() }
     if not child.has_root() { return [at] }
 

@@ -1,0 +1,99 @@
+// Says just what an update gives, member by member and item by item.
+
+part of update
+
+// Whether `updated` follows the rules, apart from the order of members. Where there's a clash,
+// nothing does.
+pub spec fn is_update(node: Node, stored: Tree?, body: Tree?, updated: Tree?) -> Bool {
+  decreases (if stored is some(value) { value.weight() } else { 0 }, 1)
+
+  value = stored else return trims_to(node, body, updated)
+  if node is :whole(false) { return updated == stored }
+  if not are_merged(value, body) {
+    if node.has_root() {
+      return not has_hidden(node, value) and trims_to(node, body, updated)
+    }
+
+    if is_kept(node, body) { return false }
+  }
+
+  shell(updated) == shell(stored) and match value {
+    :object(_) => are_members_updated(node, value, body, updated)
+    :list(_) => are_items_updated(node, value, items_of(body), items_of(updated))
+    else => true
+  }
+}
+
+spec fn are_members_updated(node: Node, stored: Tree, body: Tree?, updated: Tree?) -> Bool {
+  decreases (stored.weight(), 0)
+
+  every name: Text {
+    is_update(
+      node.after(:key(name)),
+      member_of(stored, name),
+      member_of(body, name),
+      member_of(updated, name),
+    )
+  }
+}
+
+spec fn are_items_updated(node: Node, stored: Tree, body: [Tree], updated: [Tree]) -> Bool {
+  decreases (stored.weight(), 0)
+
+  if not has_hidden(node, stored) { return items_trim_to(node, body, updated) }
+  not lengths_differ(node, stored, body)
+    and updated.size == items_of(stored).size
+    and every at, item in items_of(stored) {
+      is_update(node.others(), item, partner(stored, body, at), updated.get(at))
+    }
+}
+
+// Whether both are objects, or both are arrays.
+spec fn are_merged(stored: Tree, body: Tree?) -> Bool {
+  shell(stored) is :object | :array and shell(stored) == shell(body)
+}
+
+// The body's item that the stored one at `at` is updated from.
+spec fn partner(stored: Tree, body: [Tree], at: Int) -> Tree? {
+  if items_of(stored).size == body.size { body.get(at) } else { none }
+}
+
+spec fn lengths_differ(node: Node, stored: Tree, body: [Tree]) -> Bool {
+  items_of(stored).size != body.size and not kept_items(node, body).is_empty()
+}
+
+// Whether anything inside `tree` is hidden.
+spec fn has_hidden(node: Node, tree: Tree) -> Bool {
+  decreases tree.weight()
+
+  match tree {
+    :object(fields) => any at, name in fields.names {
+      not node.after(:key(name)).has_root() or has_hidden(node.after(:key(name)), fields.values[at])
+    }
+    :list(items) => any item in items {
+      not node.others().has_root() or has_hidden(node.others(), item)
+    }
+    else => false
+  }
+}
+
+proof fn everything_hides_nothing(node: Node, tree: Tree) {
+  require node is :whole(true)
+  decreases tree.weight()
+  claim not has_hidden(node, tree)
+
+  prove every value in values(tree) { not has_hidden(node, value) } by {
+    everything_hides_nothing(node, value)
+  }
+}
+
+// Whether each value that `trail` goes through has something hidden inside it.
+spec fn is_trail(node: Node, tree: Tree, trail: [Int]) -> Bool {
+  at = trail.first() else return true
+  has_hidden(node, tree) and match tree {
+    :object(fields) => 0 <= at < fields.names.size
+      and is_trail(node.after(:key(fields.names[at])), fields.values[at], trail[1..])
+    :list(items) => 0 <= at < items.size and is_trail(node.others(), items[at], trail[1..])
+    else => false
+  }
+}
