@@ -13,7 +13,7 @@ import ./src/overlooked { is_no_later, is_overlooked }
 import ./src/rules
 import ./src/syntax
 import ./src/trie { Node, Route, route_of }
-import ./src/trim { has_leaf, has_value, picks_item }
+import ./src/trim { Place, has_leaf, has_value, picks_item, shell_at }
 import ./src/update
 import ./src/work { Budget }
 
@@ -304,6 +304,24 @@ pub type ClashKind = update.ClashKind
 // It's refused if `trim` would refuse either document, and otherwise for the first clash in the
 // stored document's order.
 pub fn Mask.update(self, stored: Tree, body: Tree) -> Tree fails NamesPosition | Clash {
+  // Unselected values stay where they are, and are only added on the way to a selected one.
+  claim if succeeds {
+    every place: Place { update.is_spared(@root, stored, result, place) }
+  } by {
+    update.update_spares(@root, stored, body, result, place)
+  }
+
+  // Trimming the result gives what trimming the body does, apart from the order of members.
+  claim if succeeds {
+    every place: Place {
+      shell_at(@trim(result), place) == shell_at(@trim(body), place)
+    }
+  } by {
+    update.update_trims_as_body(@root, stored, body, result, place)
+    trim.trimmed_places(@root, result, @trim(result), place)
+    trim.trimmed_places(@root, body, @trim(body), place)
+  }
+
   // Each member and item is updated by those rules, apart from the order of members.
   claim if succeeds { update.is_update(@root, stored, body, result) }
 

@@ -80,7 +80,7 @@ pub spec fn trims_to(node: Node, tree: Tree?, trimmed: Tree?) -> Bool {
     }
 }
 
-proof fn whole_trims_to(node: Node, tree: Tree) {
+pub proof fn whole_trims_to(node: Node, tree: Tree) {
   require node is :whole(_)
   decreases tree.weight()
   claim trims_to(node, tree, if node.has_root() { some(tree) } else { none })
@@ -119,6 +119,11 @@ proof fn array_trims_to(node: Node, items: List<Tree>, kept: List<Tree>) {
   }
 
   prove every name: Text { trims_to(node.after(:key(name)), none, none) }
+}
+
+pub proof fn item_trims_to(node: Node, items: [Tree], kept: [Tree], at: Int) {
+  require items_trim_to(node, items, kept)
+  claim trims_to(node.others(), kept_items(node, items).get(at), kept.get(at))
 }
 
 pub proof fn dropped_leaves_nothing(node: Node, tree: Tree?, place: Place) {

@@ -4,15 +4,16 @@
 
 must only panic explicitly
 
-part updated
+part harmless, updated
 
 import json { Tree }
 
 import ./syntax
 import ./trie { Node, Step }
 import ./trim {
-  NamesPosition, is_kept, items_of, items_trim_to, kept_items, member_of, picks_item, shell, trim,
-  trims_to,
+  NamesPosition, Place, item_trims_to, dropped_leaves_nothing, has_selected, trimmed_at,
+  trimmed_places, whole_trims_to, is_kept, items_of, items_trim_to, kept_items, member_of,
+  picks_item, shell, trim, trims_to,
 }
 
 pub type ClashKind =
@@ -44,6 +45,12 @@ fn Clash.under(self, key: Str) -> Clash { Clash { kind: @kind, path: trie.prepen
 
 pub fn update(node: Node, stored: Tree, body: Tree) -> Tree fails NamesPosition | Clash {
   claim if succeeds { is_update(node, stored, body, result) }
+  claim if succeeds {
+    every position: Text { not picks_item(node, result, position) }
+  } by {
+    update_picks_no_more(node, stored, body, result, position)
+  }
+
   claim if fails NamesPosition(refusal) {
     picks_item(node, stored, refusal.position) or picks_item(node, body, refusal.position)
   } else {
