@@ -325,6 +325,11 @@ pub fn Mask.update(self, stored: Tree, body: Tree) -> Tree fails NamesPosition |
   // Each member and item is updated by those rules, apart from the order of members.
   claim if succeeds { update.is_update(@root, stored, body, result) }
 
+  // A clash's path leads to a stored value that really has it.
+  claim if fails Clash(clash) {
+    update.has_clash(@root, stored, body, clash.kind, route_of(clash.path))
+  }
+
   // It's refused for a position exactly when trimming one of the documents would be.
   claim if fails NamesPosition(refusal) {
     picks_item(@root, stored, refusal.position) or picks_item(@root, body, refusal.position)
@@ -360,6 +365,28 @@ pub fn Mask.update_json(
   body: [u8],
   options: json.Options = json.Options {},
 ) -> Text fails Unreadable | NamesPosition | Clash {
+  // What's written is the update of what was read, so `update`'s claims hold of the text.
+  claim if succeeds and is_strict(options) {
+    any before: Tree {
+      any sent: Tree {
+        is_text_of(stored, options, before)
+          and is_text_of(body, options, sent)
+          and @update(before, sent) returns after
+          and is_written(after, result)
+      }
+    }
+  }
+
+  // A text that can't be read is refused before anything else, and the stored one first.
+  claim if is_strict(options) {
+    (fails Unreadable(:stored(_))) == not is_readable(stored, options)
+      and (fails Unreadable(:body(_)))
+        == (is_readable(stored, options) and not is_readable(body, options))
+  }
+
+  claim terminates
+  claim never panics except ["deep recursion"]
+
   // With `from_request` left on, a handler that passed this error on would blame the client.
   stored_tree = document.read(stored, options) catch error {
     fail Unreadable.stored(json.Error { ..error, from_request: false })

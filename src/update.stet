@@ -9,7 +9,7 @@ part harmless, updated
 import json { Tree }
 
 import ./syntax
-import ./trie { Node, Step }
+import ./trie { Node, Route, Step, route_of }
 import ./trim {
   NamesPosition, Place, item_trims_to, dropped_leaves_nothing, has_selected, trimmed_at,
   trimmed_places, whole_trims_to, is_kept, items_of, items_trim_to, kept_items, member_of,
@@ -59,6 +59,10 @@ pub fn update(node: Node, stored: Tree, body: Tree) -> Tree fails NamesPosition 
     }
   }
 
+  claim if fails Clash(clash) {
+    has_clash(node, stored, body, clash.kind, route_of(clash.path))
+  }
+
   claim terminates
 
   // A position is refused before any clash, even in a part that the update wouldn't look at.
@@ -77,6 +81,10 @@ fn update_value(node: Node, stored: Tree, body: read Tree?, trail: [Int]) -> Tre
   claim if succeeds { is_update(node, stored, body, result) }
   claim if fails NamesPosition(refusal) {
     body is some(sent) and picks_item(node, sent, refusal.position)
+  }
+
+  claim if fails Clash(clash) {
+    has_clash(node, stored, body, clash.kind, route_of(clash.path))
   }
 
   claim terminates
@@ -119,6 +127,10 @@ fn update_object(node: Node, stored: Tree, body: Tree, trail: [Int]) -> Tree
   }
 
   claim if fails NamesPosition(refusal) { picks_item(node, body, refusal.position) }
+  claim if fails Clash(clash) {
+    has_clash(node, stored, body, clash.kind, route_of(clash.path))
+  }
+
   claim terminates
   decreases (stored.weight(), 0)
 
@@ -181,6 +193,10 @@ fn update_array(node: Node, stored: Tree, body: [Tree], known: [Int]) -> Tree
 
   claim if fails NamesPosition(refusal) {
     any item in body { picks_item(node.others(), item, refusal.position) }
+  }
+
+  claim if fails Clash(clash) {
+    has_clash(node, stored, Tree.list(body), clash.kind, route_of(clash.path))
   }
 
   claim terminates

@@ -48,6 +48,36 @@ spec fn are_items_updated(node: Node, stored: Tree, body: [Tree], updated: [Tree
     }
 }
 
+// Whether `route` leads to a stored value that has this kind of clash.
+pub spec fn has_clash(
+  node: Node,
+  stored: Tree,
+  body: Tree?,
+  kind: ClashKind,
+  route: Route,
+) -> Bool {
+  :through(step, rest) = route else return is_clash(node, stored, body, kind)
+  :key(key) = step else return false
+  if member_of(stored, key) is some(member) {
+    return has_clash(node.after(step), member, member_of(body, key), kind, rest)
+  }
+
+  any at, item in items_of(stored) {
+    key == signed_decimal(at)
+      and has_clash(node.others(), item, partner(stored, items_of(body), at), kind, rest)
+  }
+}
+
+spec fn is_clash(node: Node, stored: Tree, body: Tree?, kind: ClashKind) -> Bool {
+  match kind {
+    :would_lose => node.has_root() and has_hidden(node, stored) and not are_merged(stored, body)
+    :in_the_way => not node.has_root() and is_kept(node, body) and shell(body) != shell(stored)
+    :lengths_differ => stored is :list(_)
+      and has_hidden(node, stored)
+      and lengths_differ(node, stored, items_of(body))
+  }
+}
+
 // Whether both are objects, or both are arrays.
 spec fn are_merged(stored: Tree, body: Tree?) -> Bool {
   shell(stored) is :object | :array and shell(stored) == shell(body)
