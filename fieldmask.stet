@@ -322,7 +322,7 @@ pub fn Mask.update(self, stored: Tree, body: Tree) -> Tree fails NamesPosition |
     trim.trimmed_places(@root, body, @trim(body), place)
   }
 
-  // Each member and item is updated by those rules, apart from the order of members.
+  // Each member and item is updated by those rules, and stored members keep their order.
   claim if succeeds { update.is_update(@root, stored, body, result) }
 
   // A clash's path leads to a stored value that really has it.

@@ -126,6 +126,7 @@ fn update_object(node: Node, stored: Tree, body: Tree, trail: [Int]) -> Tree
     result is :object(_) and are_members_updated(node, stored, body, result)
   }
 
+  claim if succeeds { are_in_order(node, stored, body, result) }
   claim if fails NamesPosition(refusal) { picks_item(node, body, refusal.position) }
   claim if fails Clash(clash) {
     has_clash(node, stored, body, clash.kind, route_of(clash.path))
@@ -137,6 +138,7 @@ fn update_object(node: Node, stored: Tree, body: Tree, trail: [Int]) -> Tree
   var updated = json.from_members([])
   for at, name in names(stored) {
     invariant updated is :object(_)
+    invariant names_of(updated) == staying(node, names(stored)[..at], names(body))
     invariant every key: Text {
       if names(stored)[..at].has(key) {
         is_update(
@@ -164,6 +166,8 @@ fn update_object(node: Node, stored: Tree, body: Tree, trail: [Int]) -> Tree
 
   for at, name in names(body) {
     invariant updated is :object(_)
+    invariant names_of(updated)
+      == staying(node, names(stored), names(body)) + added(node, stored, names(body)[..at], body)
     invariant every key: Text {
       if member_of(stored, key) is not none or names(body)[..at].has(key) {
         is_update(

@@ -2,8 +2,8 @@
 
 part of update
 
-// Whether `updated` follows the rules, apart from the order of members. Where there's a clash,
-// nothing does.
+// Whether `updated` follows the rules, apart from the order of members inside a value that comes
+// from the body alone. Where there's a clash, nothing does.
 pub spec fn is_update(node: Node, stored: Tree?, body: Tree?, updated: Tree?) -> Bool {
   decreases (if stored is some(value) { value.weight() } else { 0 }, 1)
 
@@ -18,7 +18,8 @@ pub spec fn is_update(node: Node, stored: Tree?, body: Tree?, updated: Tree?) ->
   }
 
   shell(updated) == shell(stored) and match value {
-    :object(_) => are_members_updated(node, value, body, updated)
+    :object(_) =>
+      are_members_updated(node, value, body, updated) and are_in_order(node, value, body, updated)
     :list(_) => are_items_updated(node, value, items_of(body), items_of(updated))
     else => true
   }
@@ -35,6 +36,28 @@ spec fn are_members_updated(node: Node, stored: Tree, body: Tree?, updated: Tree
       member_of(updated, name),
     )
   }
+}
+
+spec fn are_in_order(node: Node, stored: Tree, body: Tree?, updated: Tree?) -> Bool {
+  names_of(updated)
+    == staying(node, names_of(stored), names_of(body)) + added(node, stored, names_of(body), body)
+}
+
+spec fn names_of(tree: Tree?) -> [Text] {
+  if tree is some(:object(fields)) { fields.names } else { [] }
+}
+
+// The stored names that aren't removed.
+spec fn staying(node: Node, stored: [Text], sent: [Text]) -> [Text] {
+  stored.filter(name => not node.after(:key(name)).has_root() or sent.has(name))
+}
+
+// The body's names that are new, and that trimming keeps.
+spec fn added(node: Node, stored: Tree, sent: [Text], body: Tree?) -> [Text] {
+  sent.filter(
+    name => member_of(stored, name) is none
+      and is_kept(node.after(:key(name)), member_of(body, name))
+  )
 }
 
 spec fn are_items_updated(node: Node, stored: Tree, body: [Tree], updated: [Tree]) -> Bool {
