@@ -128,10 +128,14 @@ To join thousands of masks, use `Mask.union_all`, since each `union` copies the 
 - `trim` keeps no unselected leaf, not even an empty object or array. It loses nothing that's selected, and makes nothing up. Each member or item that it keeps appears once, in its order, with only its own contents.
 - `trim` refuses exactly when the document has an array at a place where the mask picks a position, and it names such a position.
 - `trim_json` writes what `trim` makes of the document that its text spells. It refuses only what `trim` would, text that isn't JSON within its options, and half of a surrogate pair. This rests on the json module's claims, so it stops if you turn on `allow_comments`, `allow_duplicates` or `keep_deeper_raw`.
+- `update` never changes, moves or removes a stored value whose path isn't selected. The only unselected values that it adds are objects and arrays that lead to a selected one.
+- Trimming what `update` returns gives what trimming the body does, apart from the order of members. Each member and item is updated by the rules under Updating, and stored members keep their order.
+- `update` is refused for a position exactly when trimming one of the documents would be. Otherwise it's refused only if there's a clash, and the path leads to a stored value that has that kind of clash. That it's the first is only tested.
+- What `update_json` writes is what `update` makes of the documents that its texts spell. It calls a text unreadable just when `trim_json` couldn't read it, the stored one first, and says which. These stop with the same options as for `trim_json`.
 - `find_overlooked` gives none only if no member is overlooked. Otherwise its path leads to a member of the document that really is, and no earlier member is.
 - Once a text has been split into patterns, the last one that matches a path decides. The patterns that are chosen to print a mask select just what it does.
 - However long a text is, the patterns that are kept from it have at most eight steps and 64 bytes of keys for each unit of `max_work`, and none is deeper than `max_depth`.
-- Reading, printing and combining masks, `can_combine`, `coverage`, trimming and `find_overlooked` always end, and never panic. That leaves out running out of stack or memory.
+- Reading, printing and combining masks, `can_combine`, `coverage`, trimming, updating and `find_overlooked` always end, and never panic. That leaves out running out of stack or memory.
 
 ## What's only tested
 - Splitting text into patterns, and spelling them out again. That includes which texts are accepted, and refusing half of a surrogate pair in a key.
@@ -140,9 +144,13 @@ To join thousands of masks, use `Mask.union_all`, since each `union` copies the 
 - That `max_work`, `max_depth` and `can_combine` bound a finished mask's size and depth, which is what keeps it from filling memory or the stack.
 - The time and memory that hostile masks take to read, print, trim and check with (test/costs.stet and test/large.stet).
 - That `union_all` joins 16,000 one-key masks in under a second.
-- All that's said of `update` and `update_json`, and the time that they take (test/update_costs.stet).
+- That an update gives the first clash, and that `update_json` passes on `update`'s refusals.
+- That the members of a value that an update takes from the body alone are in the body's order.
+- That updating a document from itself changes nothing, and that updating it from its trimmed form changes nothing or is refused because lengths differ.
+- That updating large documents takes a few times as long as trimming both, and no more (test/update_costs.stet).
 - That a covered request can be answered from the earlier answer.
 - That what a comment says never changes `trim_json`'s answer, and never hides half of a surrogate pair in a string.
 - `trim_json` with the other two options above, on a few examples. With `allow_duplicates`, a repeated name keeps only its last value. With `keep_deeper_raw`, a document that's too deep is still refused.
+- `update_json` with those three options, on a few examples.
 
 The tests also compare the operations, reading, trimming, updating and `find_overlooked` with plain versions, on random masks and documents.
