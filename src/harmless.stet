@@ -96,6 +96,8 @@ pub proof fn update_trims_as_body(
   update_keeps_as_body(node, stored, body, updated)
   if not is_kept(node, body) {
     dropped_leaves_nothing(node, body, place)
+
+    // Nothing of the updated value is kept either.
     dropped_leaves_nothing(node, updated, place)
   } else if stored is not some(value) {
     trimmed_places(node, body, updated, place)
@@ -111,7 +113,6 @@ pub proof fn update_trims_as_body(
   } else if place is :in_item(at, rest) and value is :list(items) {
     (sent, after) = (items_of(body), items_of(updated))
     if not has_hidden(node, value) {
-      prove trims_to(node, body, updated)
       trimmed_places(node, body, updated, place)
     } else {
       prove every i, item in items {
@@ -119,7 +120,6 @@ pub proof fn update_trims_as_body(
           and trimmed_at(node.others(), after.get(i), rest)
             == trimmed_at(node.others(), partner(value, sent, i), rest)
       } by {
-        update_keeps_as_body(node.others(), item, partner(value, sent, i), after.get(i))
         update_trims_as_body(node.others(), item, partner(value, sent, i), after.get(i), rest)
       }
 
@@ -215,11 +215,8 @@ pub proof fn update_picks_no_more(
     }
   } else if node is :split(_) and updated is some(:list(items)) {
     sent = items_of(body)
-    prove every item in sent { not picks_item(node.others(), item, position) }
-    prove every item in items_of(stored) { not picks_item(node.others(), item, position) }
     if items_trim_to(node, sent, items) {
       prove every at, item in items { not picks_item(node.others(), item, position) } by {
-        item_trims_to(node, sent, items, at)
         update_picks_no_more(node.others(), none, kept_items(node, sent).get(at), item, position)
       }
     } else if stored is some(value) {

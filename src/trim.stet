@@ -117,6 +117,8 @@ fn trim_array(node: Node, items: [Tree]) -> Tree? fails NamesPosition {
 
     invariant kept.size == wanted_before(node, :list(items), at)
     invariant every i in 0..at { is_in_place(node, :list(items), :list(kept), i) }
+
+    // This is what `array_trims_to` needs once the loop ends.
     invariant items_trim_to(node, items[..at], kept)
 
     if trim(node.others(), item) is some(value) { kept.push(value) }

@@ -270,16 +270,6 @@ fn find_hidden(node: Node, tree: Tree) -> List<Int> {
   }
 
   for at, value in values(tree) {
-    invariant every i in 0..at {
-      inner = if tree is :object(fields) {
-        node.after(:key(fields.names[i]))
-      } else {
-        node.others()
-      }
-
-      inner.has_root() and not has_hidden(inner, values(tree)[i])
-    }
-
     child = if tree is :object(fields) { node.child(fields.names[at]) } else { node.others() }
     if not child.has_root() { return [at] }
 
