@@ -11,9 +11,9 @@ import json { Tree }
 import ./syntax
 import ./trie { Node, Route, Step, route_of }
 import ./trim {
-  NamesPosition, Place, item_trims_to, dropped_leaves_nothing, has_selected, trimmed_at,
-  trimmed_places, whole_trims_to, is_kept, items_of, items_trim_to, kept_items, member_of,
-  picks_item, shell, trim, trims_to,
+  NamesPosition, Place, dropped_leaves_nothing, has_selected, is_kept, item_trims_to, items_of,
+  items_trim_to, kept_items, member_of, picks_item, shell, trim, trimmed_at, trimmed_places,
+  trims_to, whole_trims_to,
 }
 
 pub type ClashKind =
