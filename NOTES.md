@@ -30,6 +30,10 @@ None.
 14. An update is refused only for a text that can't be read, for a position that trimming either
     document would refuse, or for a clash, in that order. A clash gives the first stored value that
     clashes, and never a path inside it, since the client may not know what's hidden there.
+15. A mask that's read from a text with groups selects just the paths that the written-out patterns
+    do.
+16. A text without a parenthesis outside its quoted keys gives the same mask as it did before there
+    were groups, or is refused for the same reason at the same offset.
 
 ## Other rules
 - A wildcard matches exactly one key.
@@ -38,7 +42,13 @@ None.
 - A text that starts with an exception, such as `-password`, is refused, since it would select
   nothing. Write `$, -password`.
 - A text that has too many patterns is refused as too complex, even if it's malformed further on.
-- Whitespace is allowed around a pattern, but not inside one.
+- A pattern with groups is within the limits just when its written-out patterns are, repeats
+  included. They're written out in the order of their choices, with the last group changing fastest.
+  Parentheses cost nothing, and can nest to any depth.
+- A pattern with groups is read before it's written out. So if it has more than one fault, such as
+  being too complex and also malformed or too deep, any of them may be given.
+- Whitespace is allowed around a pattern or a choice, and nowhere else inside a pattern. Where it's
+  allowed, a mistake's offset is after it, so `a.(b .c)` is malformed at the second dot.
 - `*` doesn't select the document itself, so it doesn't cover `$`. The same goes for `a.*` and `a`.
 - Where any key would do, a missed path has the lowest number that neither mask names there.
 - Equal masks print the same, with a wildcard first and then keys in byte order. The printed text
