@@ -1,0 +1,103 @@
+// The reader as it was before there were groups. A text that has none has to be read just as this
+// reads it, so don't bring it up to date, or share code with the package's reader.
+import json
+import scan { Scanner }
+
+import ../src/rules { Rule }
+import ../src/syntax { ParseError }
+import ../src/trie { Step }
+import ../src/work { Budget }
+
+const bare_key_bytes = ascii_set_where(c => c is 'a'..='z' | 'A'..='Z' | '0'..='9' | '_' | '-')
+
+fn old_rules(text: Str, max_depth: Size, max_work: Size) -> List<Rule> fails ParseError {
+  var input = scan.new(text), parsed = List<Rule>(), budget = Budget.new(max_work)
+  first = input.skip_to_token() else return parsed
+  if first == '-' {
+    fail :malformed(input.offset(), "a pattern such as $ before the first exception")
+  }
+
+  loop {
+    is_exception = input.eat_token("-")
+    pattern = old_pattern(edit input, max_depth)
+    if not budget.pay_for_pattern(pattern) { fail :too_complex(max_work) }
+    parsed.push(Rule { is_exception, pattern })
+    if input.skip_to_token() is none { return parsed }
+    if not input.eat(",") { fail :malformed(input.offset(), "a comma") }
+  }
+}
+
+fn old_prefix(text: Str, max_depth: Size) -> List<Step> fails ParseError {
+  var input = scan.new(text)
+  pattern = old_pattern(edit input, max_depth)
+  if input.skip_to_token() is not none { fail :malformed(input.offset(), "the end of the pattern") }
+  pattern
+}
+
+fn old_pattern(edit input: Scanner, max_depth: Size) -> List<Step> fails ParseError {
+  var pattern = List<Step>()
+  if input.eat_token("$") { return pattern }
+  while pattern.size < max_depth {
+    pattern.push(old_step(edit input))
+    if not input.eat(".") { return pattern }
+  }
+
+  fail :too_deep(max_depth)
+}
+
+fn old_step(edit input: Scanner) -> Step fails ParseError {
+  if input.eat("*") { return :wildcard }
+  if input.peek_byte() is some(byte) and byte != '-' and bare_key_bytes.has(byte) {
+    return :key(input.eat_while(bare_key_bytes))
+  }
+
+  start = input.offset()
+  if not input.eat("\"") { fail :malformed(start, "a key, a quoted key or *") }
+  while not input.eat("\"") {
+    _ = input.eat("\\")
+    if input.next() is none { fail :malformed(input.offset(), "a closing quote") }
+  }
+
+  quoted = input.text_since(start)
+  key = json.unquote(quoted) else fail :malformed(start, "a valid JSON string")
+  if json.has_lone_surrogate(quoted) {
+    fail :malformed(start, "a key without half of a surrogate pair")
+  }
+
+  :key(key)
+}
+
+// Every text of up to `count` of these pieces.
+pub fn all_texts(pieces: [Str], count: Int) -> List<Text> {
+  if count == 0 { return [""] }
+  shorter = all_texts(pieces, count - 1)
+  [""] + pieces.flat_map(piece => shorter.map(rest => piece + rest))
+}
+
+test "a text without groups is read as it always was, or refused in the same words" {
+  (max_depth, max_work) = each((100, 100), (0, 100), (2, 1), (1, 2), (100, 0))
+  pieces = ["a", "*", ".", ",", "-", "$", " ", `"(,)"`, `"\ud800"`, "k".repeat(70)]
+  for start in all_texts(pieces, 4) {
+    for end in ["", "a", ".", `"(`] {
+      text = start + end
+      before = old_rules(text, max_depth, max_work) catch error {
+        expect syntax.parse_rules(text, max_depth, max_work) fails now and now == error
+        continue
+      }
+
+      expect syntax.parse_rules(text, max_depth, max_work) == before
+    }
+  }
+}
+
+test "a prefix is read as it always was, even if it has parentheses" {
+  max_depth = each(0, 2, 100)
+  for text in all_texts(["a", "*", ".", ",", "$", " ", "(", ")"], 5) {
+    before = old_prefix(text, max_depth) catch error {
+      expect syntax.parse_pattern(text, max_depth) fails now and now == error
+      continue
+    }
+
+    expect syntax.parse_pattern(text, max_depth) == before
+  }
+}
