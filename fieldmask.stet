@@ -57,6 +57,9 @@ pub fn Mask.of(pattern: [Step]) -> Mask {
 // Reads patterns with commas between them, such as `profile, -profile.photos, friends.*.name`. Each
 // selects what it matches and everything under that, or after a `-` excepts it, and the last one
 // that matches a path decides. `$` is the whole document, and an empty text selects nothing.
+//
+// A group stands for a pattern for each of its choices, so `(home, work).city` is
+// `home.city, work.city`. The limits apply to those written-out patterns.
 pub fn Mask.parse(
   text: Str,
   max_depth: Size = default_max_depth,
@@ -75,8 +78,8 @@ pub fn Mask.parse(
   Mask { root: root else fail :too_complex(max_work) }
 }
 
-// Reads one pattern, such as `friends.*`, to use as a prefix. To put outside text in a pattern,
-// don't splice it into this text, but add a `:key` to the result.
+// Reads one pattern, such as `friends.*`, to use as a prefix. It can't have a group. To put outside
+// text in a pattern, don't splice it into this text, but add a `:key` to the result.
 pub fn parse_pattern(text: Str, max_depth: Size = default_max_depth) -> List<Step>
     fails ParseError {
   claim terminates

@@ -1,10 +1,14 @@
 // The text of a mask, such as `profile, -profile.photos, friends.*.name`.
 //
 //     rules   = [pattern {"," ["-"] pattern}]
-//     pattern = "$" | step {"." step}
+//     pattern = "$" | choice
+//     choice  = (step | group) {"." (step | group)}
+//     group   = "(" choice {"," choice} ")"
 //     step    = "*" | bare key | JSON string
 
 must only panic explicitly
+
+part groups
 
 import json
 import scan { Scanner }
@@ -16,6 +20,8 @@ import ./work { Budget, key_size }
 // Any other key has to be quoted. Otherwise an exception in another syntax, such as `-photos[0]`,
 // or with a dash that only looks like ours, would be read as an odd key and hide nothing.
 const bare_key_bytes = ascii_set_where(c => c is 'a'..='z' | 'A'..='Z' | '0'..='9' | '_' | '-')
+
+const any_step = "a key, a quoted key or *"
 
 // :malformed has a byte offset, and what should have been there. The others have the limit.
 pub type ParseError = malformed(Size, Text) | too_deep(Size) | too_complex(Size)
@@ -54,9 +60,17 @@ pub fn parse_rules(text: Str, max_depth: Size, max_work: Size) -> List<Rule> fai
     invariant is_within(parsed, max_work - budget.units)
 
     is_exception = input.eat_token("-")
-    pattern = read_pattern(edit input, max_depth)
-    if not budget.pay_for_pattern(pattern) { fail :too_complex(max_work) }
-    parsed.push(Rule { is_exception, pattern })
+    (pattern, has_group) = read_pattern(edit input, max_depth)
+    var rule = Rule { is_exception, pattern }
+    if has_group {
+      limits = Limits { max_depth, max_work }
+      links = read_links(edit input, rule.pattern.size, limits, budget)
+      write_out(links, 0, edit rule, limits, edit parsed, edit budget)
+    } else {
+      if not budget.pay_for_pattern(rule.pattern) { fail :too_complex(max_work) }
+      parsed.push(rule)
+    }
+
     if input.skip_to_token() is none { return parsed }
     if not input.eat(",") { fail expected(input, "a comma") }
   }
@@ -64,21 +78,24 @@ pub fn parse_rules(text: Str, max_depth: Size, max_work: Size) -> List<Rule> fai
 
 pub fn parse_pattern(text: Str, max_depth: Size) -> List<Step> fails ParseError {
   var input = scan.new(text)
-  pattern = read_pattern(edit input, max_depth)
+  (pattern, has_group) = read_pattern(edit input, max_depth)
+  if has_group { fail expected(input, any_step) }
   if input.skip_to_token() is not none { fail expected(input, "the end of the pattern") }
   pattern
 }
 
-fn read_pattern(edit input: Scanner, max_depth: Size) -> List<Step> fails ParseError {
+// Reads a pattern's steps up to its first group, and says whether it has one.
+fn read_pattern(edit input: Scanner, max_depth: Size) -> (List<Step>, Bool) fails ParseError {
   claim if succeeds {
-    result.size <= max_depth and input.remaining() <= (old input).remaining()
+    result.0.size <= max_depth and input.remaining() <= (old input).remaining()
   }
 
   var pattern = List<Step>()
-  if input.eat_token("$") { return pattern }
+  if input.eat_token("$") { return (pattern, false) }
   while pattern.size < max_depth {
+    if input.peek_byte() == '(' { return (pattern, true) }
     pattern.push(read_step(edit input))
-    if not input.eat(".") { return pattern }
+    if not input.eat(".") { return (pattern, false) }
   }
 
   fail :too_deep(max_depth)
@@ -89,7 +106,7 @@ fn read_step(edit input: Scanner) -> Step fails ParseError {
   match input.peek_byte() {
     some('"') => :key(read_quoted_key(edit input))
     some(byte) if byte != '-' and bare_key_bytes.has(byte) => :key(input.eat_while(bare_key_bytes))
-    else => fail expected(input, "a key, a quoted key or *")
+    else => fail expected(input, any_step)
   }
 }
 

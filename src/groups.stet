@@ -1,0 +1,138 @@
+// Reads a pattern that has groups, such as `(home, work).(city, zip)`, and writes it out as a rule
+// for each way of choosing.
+//
+// Groups multiply, so the steps are first only linked to each other, and each way is then paid for
+// before it's kept. A tree of groups would be as deep as a stranger cared to nest parentheses.
+
+part of syntax
+
+// One step of the text. `next` is the first link that can follow it, unless it ends the pattern.
+// `other` is the first of the later links that can stand in its place. So in `(a, b).c`, a's
+// `other` is b, and both have c as their `next`.
+data Link { step: Step, next: Size? = none, other: Size? = none }
+
+// Groups that start at the link `first`, which is `depth` steps along a way. They're counted, so
+// that a long run of parentheses takes no room.
+data Opening { count: Size, first: Size, depth: Size }
+
+// A pattern that's partly read. `way` is the links that lead to where the text has got to, by the
+// latest choice of each group. `loose` is those that no dot has followed yet, in order. `first` is
+// the first link of the step or group that has just ended.
+type Linker {
+  links: List<Link> = [],
+  open: List<Opening> = [],
+  way: List<Size> = [],
+  loose: List<Size> = [],
+  first: Size = 0,
+}
+
+// Adds a step, which comes after `opened` opening parentheses.
+fn Linker.add_step(edit self, opened: Size, take step: Step) {
+  @first = @links.size
+  if opened > 0 {
+    @open.push(Opening { count: opened, first: @first, depth: @way.size })
+  }
+
+  @links.push(Link { step })
+  @way.push(@first)
+  @loose.push(@first)
+}
+
+// After a dot, the coming step follows each end of the step or group that has just ended.
+fn Linker.add_dot(edit self) {
+  while @loose.last() is some(end) and end >= @first {
+    @links[end].next = @links.size
+    _ = @loose.pop()
+  }
+}
+
+// After a comma, the coming step stands in place of the one that started the last choice.
+fn Linker.add_comma(edit self) {
+  depth = @open[@open.size - 1].depth
+  @links[@way[depth]].other = @links.size
+  @way.truncate(depth)
+}
+
+fn Linker.close_group(edit self) {
+  edit opening = @open[@open.size - 1]
+  @first = opening.first
+  if opening.count > 1 { opening.count -= 1 } else { _ = @open.pop() }
+}
+
+data Limits { max_depth: Size, max_work: Size }
+
+// Reads the rest of a pattern, from a group that comes after `depth` steps. It's refused as soon as
+// the ways that it has passed through are over a limit, which bounds the links that are held. That
+// only uses up a copy of the budget, since `write_out` pays for those ways among the rest.
+fn read_links(edit input: Scanner, depth: Size, limits: Limits, take budget: Budget) -> List<Link>
+    fails ParseError {
+  var linker = Linker {}
+  loop {
+    if depth + linker.way.size >= limits.max_depth { fail :too_deep(limits.max_depth) }
+    opened = read_openings(edit input)
+    linker.add_step(opened, read_step(edit input))
+
+    while not linker.open.is_empty() and eat_closing(edit input) { linker.close_group() }
+
+    if input.eat(".") {
+      linker.add_dot()
+    } else if linker.open.is_empty() {
+      return take linker.links
+    } else if input.eat_token(",") {
+      way = linker.way.map(at => linker.links[at].step)
+      if not budget.pay_for_pattern(way) { fail :too_complex(limits.max_work) }
+      linker.add_comma()
+      _ = input.skip_to_token()
+    } else {
+      fail expected(input, "a comma or a closing parenthesis")
+    }
+  }
+}
+
+// Returns how many groups start here.
+fn read_openings(edit input: Scanner) -> Size {
+  var count: Size = 0
+  while input.eat("(") {
+    count += 1
+    _ = input.skip_to_token()
+  }
+
+  count
+}
+
+// Whitespace is left alone unless a parenthesis follows it, since it can't come before a dot.
+fn eat_closing(edit input: Scanner) -> Bool {
+  var ahead = input
+  if not ahead.eat_token(")") { return false }
+  input = ahead
+  true
+}
+
+// Keeps a copy of `rule` for each way to finish its pattern from the link at `first`, in the order
+// of their choices.
+fn write_out(
+  links: [Link],
+  first: Size,
+  edit rule: Rule,
+  limits: Limits,
+  edit parsed: List<Rule>,
+  edit budget: Budget,
+) fails ParseError {
+  if rule.pattern.size >= limits.max_depth { fail :too_deep(limits.max_depth) }
+
+  var at = first
+  loop {
+    link = links[at]
+    rule.pattern.push(link.step)
+    if link.next is some(next) {
+      // allow(deep-input): It goes no deeper than `max_depth`.
+      write_out(links, next, edit rule, limits, edit parsed, edit budget)
+    } else {
+      if not budget.pay_for_pattern(rule.pattern) { fail :too_complex(limits.max_work) }
+      parsed.push(rule)
+    }
+
+    _ = rule.pattern.pop()
+    at = link.other else return
+  }
+}
