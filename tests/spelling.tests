@@ -53,6 +53,8 @@ table Piece | text: Str {
   dash      | "-"
   star      | "*"
   root      | "$"
+  open      | "("
+  close     | ")"
   space     | " "
   quote     | "\""
   backslash | "\\"
