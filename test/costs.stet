@@ -48,7 +48,58 @@ fn is_too_complex(text: Str) -> Bool {
   false
 }
 
+fn check_groups() {
+  check("reading groups that multiply", () => is_too_complex("a" + ".(a,b)".repeat(99)))
+  check("reading a long key before many choices", () => {
+    is_too_complex("k".repeat(2_000_000) + ".(" + in_order(50_000, "c") + ")")
+  })
+
+  check("reading many choices before a long key", () => {
+    is_too_complex("(" + in_order(50_000, "c") + ")." + "k".repeat(2_000_000))
+  })
+
+  for steps in [1, 7, 65, 100] {
+    for step in ["a", "(*)", `"\n"`, "k".repeat(62)] {
+      choice = List.filled(steps, step).join(".") + ","
+      text = "(" + choice.repeat(20_000_000 / choice.size)
+      check("reading 20 MB of choices with {steps} steps like {step}", () => is_too_complex(text))
+    }
+  }
+
+  (open, close) = ("(".repeat(10_000_000), ")".repeat(10_000_000))
+  choices = in_order(99_000, "k")
+  wrapped = open + choices + close
+  check("reading many choices inside 20 MB of parentheses", () => {
+    Mask.parse(wrapped) == Mask.parse(choices)
+  })
+
+  for (side, text) in [
+    ("last", joined(99_000, n => "(k{n.zero_pad(5)}") + ")".repeat(99_000)),
+    ("first", "(".repeat(99_000) + in_order(99_000, "k", ")")),
+  ] {
+    check("reading groups that each have another as their {side} choice", () => {
+      Mask.parse(text) == Mask.parse(choices)
+    })
+  }
+
+  for unit in ["(a,", "(a.", "(a).", "(a,b)."] {
+    text = unit.repeat(20_000_000 / unit.size)
+    check("reading 20 MB of {unit}", () => {
+      _ = Mask.parse(text) catch :too_deep(_) | :too_complex(_) { return true }
+      false
+    })
+  }
+
+  // Every step is held twice, as a link and in a pattern.
+  widest = "(" + in_order(99_000, "a.a.a.a.a.a.k") + ")"
+  check("reading as many choices as can be held", megabytes: 112, () => {
+    Mask.parse(widest).covers(Mask.parse("a.a.a.a.a.a.k98999"))
+  })
+}
+
 fn main() {
+  check_groups()
+
   for steps in [1, 7, 8, 100] {
     for step in ["a", "*", `"\n"`, "k".repeat(62)] {
       rule = ",-" + List.filled(steps, step).join(".")
