@@ -32,8 +32,12 @@ A mask is patterns with commas between them. A pattern selects what it matches a
 | `profile, -profile.photos` | The profile, apart from its photos |
 | `$, -password` | Everything but the password. `$` is the whole document |
 | `$, -*.key, admin.key` | An exception to an exception |
+| `order.lines.*.(sku, qty, price)` | Three fields of each line, by a group |
+| `$, -(home, work).(city, zip)` | Everything but `home.city`, `home.zip`, `work.city` and `work.zip` |
 | `links."example.com"` | A key is a JSON string, unless it has only ASCII letters, digits, `_` and `-`, and doesn't start with `-`. It can't have half of a surrogate pair |
 | An empty text | Nothing |
+
+A group is one or more choices in parentheses, and can stand wherever a step can. A choice is keys, wildcards or groups with dots between them, as in `friends.*.(name, address.(city, zip))`, and may have whitespace around it. It can't be empty, or start with `-` or `$`. The pattern is shorthand for one pattern for each way of choosing, written in its place, and a `-` before it makes each an exception. Masks print without groups, and `parse_pattern` refuses one, since a prefix is a single pattern.
 
 An array is a level of its own, so to hide each friend's phone, write `-friends.*.phone`. `-friends.phone` matches nothing in an array, and trimming sends every phone with no warning. `find_overlooked` catches that slip:
 
@@ -112,6 +116,8 @@ You get the first in the stored document's order, with a value before what's ins
 Wildcards multiply, so a few dozen short patterns can describe a mask that wouldn't fit in memory. `Mask.parse` takes two limits, which you can change:
 - `max_work` is 100,000 units, each about one node of a mask. That's enough for a thousand patterns of up to ten steps, in any order, with keys as long as a UUID. A wildcard beside other keys, as in `users.*.id, users.ann.age`, costs more, since what's under it counts again for each of those keys. Reading or printing the costliest mask that we know of then takes about 100 MB, however long its text is, plus a copy or two of the pattern that goes over the limit.
 - `max_depth` is 100 steps in a pattern.
+
+Both apply to the patterns that groups stand for, so a text with groups is accepted just when its written-out form is. Groups multiply too: twenty of `(a, b)` in a row are a million patterns, and are refused. Parentheses themselves cost nothing, however deeply they nest.
 
 A mask's printed text can be much longer than the text that it came from, but it reads back under the same limits. So does the result of combining two masks, if `can_combine` allowed it with that `max_work` and neither is deeper than `max_depth`. A larger mask needs larger limits, and `a.can_combine(Mask.nothing(), max_work)` says whether a `max_work` is enough.
 

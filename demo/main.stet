@@ -87,7 +87,13 @@ fn main() {
   allowed = Mask.parse("profile.password").union(private_to_friend).complement()
   Console.print("allowed: {allowed}")
 
-  serve(allowed, ["profile, -profile.photos", "profile.name", "friends.*.name", "friends[0]"])
+  serve(allowed, [
+    "profile, -profile.photos",
+    "profile.name",
+    "friends.*.name",
+    "(profile, friends.*).(name, phone)",
+    "friends[0]",
+  ])
 
   writable = allowed.difference(Mask.parse("profile.photos"))
   Console.print("writable: {writable}")

@@ -15,6 +15,9 @@ test "the demo hides the password, reuses an answer, refuses a bad request and t
     "request: friends.*.name",
     "  the cache: misses friends.0.name",
     `  {"friends":[{"name":"Bo"},{"name":"Cy"}]}`,
+    "request: (profile, friends.*).(name, phone)",
+    "  the cache: misses profile.name",
+    `  {"profile":{"name":"Ann"},"friends":[{"name":"Bo"},{"name":"Cy"}]}`,
     "request: friends[0]",
     "  refused: expected a comma at byte 7",
     "writable: $, -friends.*.phone, -profile.password, -profile.photos",
