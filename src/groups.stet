@@ -40,6 +40,8 @@ fn Linker.add_step(edit self, opened: Size, take step: Step) {
 
 // After a dot, the coming step follows each end of the step or group that has just ended.
 fn Linker.add_dot(edit self) {
+  proved require every at in @loose { at < @links.size }
+
   while @loose.last() is some(end) and end >= @first {
     @links[end].next = @links.size
     _ = @loose.pop()
@@ -48,12 +50,17 @@ fn Linker.add_dot(edit self) {
 
 // After a comma, the coming step stands in place of the one that started the last choice.
 fn Linker.add_comma(edit self) {
+  proved require @open.last() is some(opening) and opening.depth < @way.size
+  proved require every at in @way { at < @links.size }
+
   depth = @open[@open.size - 1].depth
   @links[@way[depth]].other = @links.size
   @way.truncate(depth)
 }
 
 fn Linker.close_group(edit self) {
+  proved require not @open.is_empty()
+
   edit opening = @open[@open.size - 1]
   @first = opening.first
   if opening.count > 1 { opening.count -= 1 } else { _ = @open.pop() }
@@ -64,10 +71,24 @@ data Limits { max_depth: Size, max_work: Size }
 // Reads the rest of a pattern, from a group that comes after `depth` steps. It's refused as soon as
 // the ways that it has passed through are over a limit, which bounds the links that are held. That
 // only uses up a copy of the budget, since `write_out` pays for those ways among the rest.
-fn read_links(edit input: Scanner, depth: Size, limits: Limits, take budget: Budget) -> List<Link>
+fn read_links(edit input: Scanner, depth: Size, limits: Limits, budget: Budget) -> List<Link>
     fails ParseError {
-  var linker = Linker {}
+  claim if succeeds { not result.is_empty() and is_linked(result, result.size - 1) }
+  claim if succeeds { input.remaining() <= (old input).remaining() }
+  claim terminates
+
+  var linker = Linker {}, left = budget
   loop {
+    decreases input.remaining()
+    invariant input.remaining() <= (old input).remaining()
+    invariant is_linked(linker.links, linker.links.size)
+    invariant every at in linker.way { at < linker.links.size }
+    invariant every at in linker.loose { at < linker.links.size }
+    invariant every opening in linker.open { opening.depth <= linker.way.size }
+    invariant every j in 0..linker.open.size {
+      every i in 0..j { linker.open[i].depth <= linker.open[j].depth }
+    }
+
     if depth + linker.way.size >= limits.max_depth { fail :too_deep(limits.max_depth) }
     opened = read_openings(edit input)
     linker.add_step(opened, read_step(edit input))
@@ -80,7 +101,7 @@ fn read_links(edit input: Scanner, depth: Size, limits: Limits, take budget: Bud
       return take linker.links
     } else if input.eat_token(",") {
       way = linker.way.map(at => linker.links[at].step)
-      if not budget.pay_for_pattern(way) { fail :too_complex(limits.max_work) }
+      if not left.pay_for_pattern(way) { fail :too_complex(limits.max_work) }
       linker.add_comma()
       _ = input.skip_to_token()
     } else {
@@ -118,10 +139,29 @@ fn write_out(
   edit parsed: List<Rule>,
   edit budget: Budget,
 ) fails ParseError {
+  proved require first < links.size and is_linked(links, links.size - 1)
+  proved require is_within(parsed, limits.max_work - budget.units)
+  proved require every kept in parsed { kept.pattern.size <= limits.max_depth }
+  claim if succeeds {
+    rule == old rule and is_within(parsed, limits.max_work - budget.units)
+  }
+
+  claim if succeeds {
+    every kept in parsed { kept.pattern.size <= limits.max_depth }
+  }
+
+  claim terminates
+  decreases links.size - first
+
   if rule.pattern.size >= limits.max_depth { fail :too_deep(limits.max_depth) }
 
   var at = first
   loop {
+    decreases links.size - at
+    invariant first <= at < links.size and rule == old rule
+    invariant is_within(parsed, limits.max_work - budget.units)
+    invariant every kept in parsed { kept.pattern.size <= limits.max_depth }
+
     link = links[at]
     rule.pattern.push(link.step)
     if link.next is some(next) {
@@ -134,5 +174,15 @@ fn write_out(
 
     _ = rule.pattern.pop()
     at = link.other else return
+  }
+}
+
+// The rest is only for proofs.
+
+// Each link leads only to later ones, and to none after `last`.
+spec fn is_linked(links: [Link], last: Int) -> Bool {
+  every at, link in links {
+    (if link.next is some(next) { at < next <= last })
+      and (if link.other is some(other) { at < other <= last })
   }
 }
