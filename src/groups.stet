@@ -150,6 +150,18 @@ fn write_out(
     every kept in parsed { kept.pattern.size <= limits.max_depth }
   }
 
+  // The new rules match just what some way does, and the earlier ones still decide the rest.
+  claim if succeeds {
+    every route: Route {
+      verdict(parsed, route)
+        == if matches_after(rule.pattern, links, first, route) {
+          sign_of(rule)
+        } else {
+          verdict(old parsed, route)
+        }
+    }
+  }
+
   claim terminates
   decreases links.size - first
 
@@ -161,8 +173,31 @@ fn write_out(
     invariant first <= at < links.size and rule == old rule
     invariant is_within(parsed, limits.max_work - budget.units)
     invariant every kept in parsed { kept.pattern.size <= limits.max_depth }
+    invariant every route: Route {
+      (if matches_after(rule.pattern, links, at, route) {
+        matches_after(rule.pattern, links, first, route)
+      })
+        and (matches_after(rule.pattern, links, at, route)
+          or verdict(parsed, route)
+            == if matches_after(rule.pattern, links, first, route) {
+              sign_of(rule)
+            } else {
+              verdict(old parsed, route)
+            })
+    }
 
     link = links[at]
+    prove every route: Route {
+      trie.strip(route, rule.pattern + [link.step])
+        == if trie.strip(route, rule.pattern) is some(rest) {
+          trie.strip(rest, [link.step])
+        } else {
+          none
+        }
+    } by {
+      strip_one_more(route, rule.pattern, link.step)
+    }
+
     rule.pattern.push(link.step)
     if link.next is some(next) {
       // allow(deep-input): It goes no deeper than `max_depth`.
@@ -184,5 +219,38 @@ spec fn is_linked(links: [Link], last: Int) -> Bool {
   every at, link in links {
     (if link.next is some(next) { at < next <= last })
       and (if link.other is some(other) { at < other <= last })
+  }
+}
+
+spec fn sign_of(rule: Rule) -> Verdict {
+  if rule.is_exception { :excepted } else { :selected }
+}
+
+// Whether a route starts with `start`, and then with some way from the link at `at`.
+spec fn matches_after(start: [Step], links: [Link], at: Int, route: Route) -> Bool {
+  trie.strip(route, start) is some(rest) and some_way_matches(links, at, rest)
+}
+
+spec fn some_way_matches(links: [Link], at: Int, route: Route) -> Bool {
+  decreases links.size - at
+
+  link = links.get(at) else return false
+  if link.other is some(other)
+      and at < other <= links.size
+      and some_way_matches(links, other, route) {
+    return true
+  }
+
+  rest = trie.strip(route, [link.step]) else return false
+  next = link.next else return true
+  at < next <= links.size and some_way_matches(links, next, rest)
+}
+
+proof fn strip_one_more(route: Route, start: [Step], step: Step) {
+  claim trie.strip(route, start + [step])
+    == if trie.strip(route, start) is some(rest) { trie.strip(rest, [step]) } else { none }
+
+  if not start.is_empty() and route is :through(_, later) {
+    strip_one_more(later, start[1..], step)
   }
 }

@@ -13,8 +13,8 @@ part groups
 import json
 import scan { Scanner }
 
-import ./rules { Rule }
-import ./trie { Step }
+import ./rules { Rule, Verdict, verdict }
+import ./trie { Route, Step }
 import ./work { Budget, key_size }
 
 // Any other key has to be quoted. Otherwise an exception in another syntax, such as `-photos[0]`,
