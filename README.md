@@ -140,11 +140,14 @@ To join thousands of masks, use `Mask.union_all`, since each `union` copies the 
 - What `update_json` writes is what `update` makes of the documents that its texts spell. It calls a text unreadable just when `trim_json` couldn't read it, the stored one first, and says which. These stop with the same options as for `trim_json`.
 - `find_overlooked` gives none only if no member is overlooked. Otherwise its path leads to a member of the document that really is, and no earlier member is.
 - Once a text has been split into patterns, the last one that matches a path decides. The patterns that are chosen to print a mask select just what it does.
-- However long a text is, the patterns that are kept from it have at most eight steps and 64 bytes of keys for each unit of `max_work`, and none is deeper than `max_depth`.
+- Once it's known which of a pattern's steps can follow or stand in for which, the patterns that are written out match just what some way of choosing does, and each has the pattern's sign. Working that out from the parentheses and commas is only tested.
+- However long a text is, the patterns that are kept from it, with groups written out, have at most eight steps and 64 bytes of keys for each unit of `max_work`, and none is deeper than `max_depth`.
 - Reading, printing and combining masks, `can_combine`, `coverage`, trimming, updating and `find_overlooked` always end, and never panic. That leaves out running out of stack or memory.
 
 ## What's only tested
 - Splitting text into patterns, and spelling them out again. That includes which texts are accepted, and refusing half of a surrogate pair in a key.
+- That a text with groups gives the same mask as its written-out patterns and is within the limits just when they are, and that a malformed one is refused at the byte where it goes wrong. This is compared with a plain version, on every short text of a few pieces and on random long ones.
+- That a text without groups is read as it was before there were any, or refused in the same words.
 - That the default limits let in a thousand patterns that don't multiply.
 - That a printed mask reads back, even with the least `max_work` that let it in.
 - That `max_work`, `max_depth` and `can_combine` bound a finished mask's size and depth, which is what keeps it from filling memory or the stack.
