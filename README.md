@@ -128,27 +128,39 @@ To join thousands of masks, use `Mask.union_all`, since each `union` copies the 
 `trim_json` takes `json.Options`. By default it refuses a document that repeats a key or is more than 100 levels deep. It always refuses one with half of a surrogate pair in a string or a name, such as a lone `\ud83d`, which it would otherwise have to change. To accept that and read it as U+FFFD, pass the text through `json.make_strict` first, which also lets in comments, trailing commas and NaN. With `allow_comments`, what a comment says makes no difference.
 
 ## What's proved
+Masks:
 - `of`, `everything`, `nothing`, `union`, `union_all`, `intersection`, `difference`, `complement` and `under` select exactly the paths that they should.
 - `coverage` says `:covered` only if no path is missed, and otherwise gives a path that really is.
 - Masks that select the same paths are equal. Complementing twice returns the original, and the axioms of a Boolean algebra hold with `==` (src/laws.stet).
+
+Trimming and checking:
 - `trim` keeps no unselected leaf, not even an empty object or array. It loses nothing that's selected, and makes nothing up. Each member or item that it keeps appears once, in its order, with only its own contents.
 - `trim` refuses exactly when the document has an array at a place where the mask picks a position, and it names such a position.
-- `trim_json` writes what `trim` makes of the document that its text spells. It refuses only what `trim` would, text that isn't JSON within its options, and half of a surrogate pair. This rests on the json module's claims, so it stops if you turn on `allow_comments`, `allow_duplicates` or `keep_deeper_raw`.
-- `update` never changes, moves or removes a stored value whose path isn't selected. The only unselected values that it adds are objects and arrays that lead to a selected one.
-- Trimming what `update` returns gives what trimming the body does, apart from the order of members. Each member and item is updated by the rules under Updating, and stored members keep their order.
-- `update` is refused for a position exactly when trimming one of the documents would be. Otherwise it's refused only if there's a clash, and the path leads to a stored value that has that kind of clash. That it's the first is only tested.
-- What `update_json` writes is what `update` makes of the documents that its texts spell. It calls a text unreadable just when `trim_json` couldn't read it, the stored one first, and says which. These stop with the same options as for `trim_json`.
-- `find_overlooked` gives none only if no member is overlooked. Otherwise its path leads to a member of the document that really is, and no earlier member is.
-- Once a text has been split into patterns, the last one that matches a path decides. The patterns that are chosen to print a mask select just what it does.
-- Once it's known which of a pattern's steps can follow or stand in for which, the patterns that are written out match just what some way of choosing does, and each has the pattern's sign. Working that out from the parentheses and commas is only tested.
-- However long a text is, the patterns that are kept from it, with groups written out, have at most eight steps and 64 bytes of keys for each unit of `max_work`, and none is deeper than `max_depth`.
-- Reading, printing and combining masks, `can_combine`, `coverage`, trimming, updating and `find_overlooked` always end, and never panic. That leaves out running out of stack or memory.
+- `find_overlooked` gives the path of the first overlooked member, and gives none only if there isn't one.
+
+Updating:
+- `update` never changes, moves or removes a stored value whose path isn't selected. Such a value keeps its position in an array, even if the client has reordered the items. The only unselected values that it adds are objects and arrays that lead to a selected one.
+- Trimming what `update` returns gives what trimming the body does, apart from the order of members.
+- Each member and item is updated by the rules under Updating. Stored members keep their order, except inside an array that's replaced by the body's.
+- `update` is refused for a position exactly when trimming one of the documents would be. Otherwise it's refused just when there's a clash, and the path leads to a stored value that has that kind of clash. That it's the first clash is only tested.
+
+Documents as text. With `allow_comments`, `allow_duplicates` or `keep_deeper_raw` turned on, these two are only tested:
+- `trim_json` writes what `trim` makes of the document. It refuses only what `trim` would, text that isn't JSON within its options, and half of a surrogate pair.
+- What `update_json` writes is what `update` makes of the two documents. It calls a text unreadable just when `trim_json` couldn't read it, and says which one, the stored one first. That its other refusals are `update`'s is only tested.
+
+Masks as text. Turning a text into patterns, and patterns into a text, is only tested. So it isn't proved that a text with groups means the same as its written-out form. These parts are proved:
+- Of the patterns that were read, the last one that matches a path decides.
+- A group's choices are written out in every combination and no other, and a `-` applies to each. Finding the choices from the parentheses and commas is only tested.
+- A mask is printed as patterns that select just what it does.
+- However long a text is, the patterns that `parse` keeps from it add up to at most eight steps and 64 bytes of keys for each unit of `max_work`, and none is deeper than `max_depth`. The size of the mask that they make is only tested.
+
+Reading, printing and combining masks, `can_combine`, `coverage`, trimming, updating and `find_overlooked` always end, and never panic, unless they run out of stack or memory. How long they take is only tested.
 
 ## What's only tested
 - Splitting text into patterns, and spelling them out again. That includes which texts are accepted, and refusing half of a surrogate pair in a key.
 - That a text with groups gives the same mask as its written-out patterns and is within the limits just when they are, and that a malformed one is refused at the byte where it goes wrong. This is compared with a plain version, on every short text of a few pieces and on random long ones.
 - That a text without groups is read as it was before there were any, or refused in the same words.
-- That the default limits let in a thousand patterns that don't multiply.
+- That the default limits let in a thousand patterns that don't multiply. REVIEWS.md has a text for which they don't.
 - That a printed mask reads back, even with the least `max_work` that let it in.
 - That `max_work`, `max_depth` and `can_combine` bound a finished mask's size and depth, which is what keeps it from filling memory or the stack.
 - The time and memory that hostile masks take to read, print, trim and check with (test/costs.stet and test/large.stet).
