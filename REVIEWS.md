@@ -42,3 +42,57 @@ Each of these was seen, and follows the rules as they're written, but could hurt
    `{"name":1,"email":3,"z":2}` from `[{"name":2}]` to `{"z":2}`, and a body of `null` erases too.
    `friends.*.name` with `{"friends":[]}` removes each name and leaves the friends, though the
    arrays' lengths differ.
+
+## 2027-01-07, of b53b65d
+A second look at the same code. One more bug, in memory. No wrong selection, leaked leaf or panic was
+found. The bug and the five cases above still stand.
+
+### What was tried
+All through a built caller that added the package with `stet add`, and isn't committed.
+- Memory: reading and printing the largest groups (82 MB at most), and a client's request
+  intersected with a service's policy.
+- 1,500 random texts of up to a thousand patterns of up to 30 steps. Each that was accepted printed
+  and read back, and no call took over 30 ms. Another 1,500 of a thousand patterns that don't
+  multiply, with UUIDs as keys and `$` only at the start, were all accepted.
+- 50,000 masks as a Map's keys, and two masks used by 200 tasks.
+- The same 4 MB under 1 and 97 levels of both mask and document. Documents of 2 to 10 MB made of
+  repeated names, escapes, comments or one number. No call took a second.
+- A client that reads, edits and writes back, or that picks its mask and body to learn or break
+  something.
+
+### Bug: a request of 2 KB can take 5 GB when it's intersected with the service's own policy
+- **Input:** the policy is `$`, and then `-t{i}.*.secret` for each `i` from 0 to 999. The request is
+  `*.(K).(K,secret)`, where K is the 300 keys `aa,ab,…,az,ba,…,ln`, which makes 1,812 bytes. Both
+  are read with the default limits. Then `Mask.parse(request).intersection(policy)`, as README.md
+  shows under Updating, and as the demo does for each request and each write.
+- **Right answer:** a refusal, or a mask of modest size. NOTES.md's rule 7 says that no text from a
+  client can make a mask that fills the service's memory. README.md only says to ask `can_combine`
+  "if strangers chose both, or you keep joining their requests", and here a stranger chose one.
+- **What it did:** took 7 s and 4,957 MB, and gave no refusal. With a hundred exceptions in the
+  policy, it took 1 s and 504 MB. `can_combine` is false for both pairs, but neither README.md's
+  example nor the demo asks it there.
+
+### For the owner to decide
+Each of these was seen, and follows the rules as they're written, but could hurt a user. README.md
+warns of none of them.
+
+6. **Adding an item to what was read can overwrite another.** `friends.*.name` trims
+   `{"friends":[{"phone":"1"},{"name":"Bo","phone":"2"}]}` to `{"friends":[{"name":"Bo"}]}`. The
+   client adds `{"name":"Cy"}` at the end, and writes that back through the same mask. The lengths
+   now match, so it's accepted: Bo gets the first friend's phone, and Cy gets Bo's. README.md only
+   warns of a client that reorders items, and says that nobody can add one.
+7. **A client can store an array that the policy then refuses.** Under `$, -accounts.123.pin`, the
+   request `accounts.*.name` names no position once it's intersected. So it updates `{"id":1}` from
+   `{"accounts":[{"name":"x"}]}`. After that, trimming the record by the policy fails with
+   `NamesPosition`, and so does any update through the whole policy, even one that would remove the
+   array.
+8. **A refusal can tell a client about what's hidden.** Under `$, -users.4711`, a write of `users`
+   with the body `{"users":[]}` is refused with "the mask names item 4711 of an array", which is the
+   hidden user's id. The demo passes such errors on. And under `$, -profile.flag`, the body `{}` is
+   refused if a flag is stored, and accepted if none is.
+9. **`find_overlooked` misses a missing `*` that's beside another.** If each team is an object of
+   members by name, and `teams` is an array, `$, -teams.*.phone` is one `*` short. It sends the phone
+   in `{"teams":[{"ann":{"phone":"1"}}]}`, and `find_overlooked` gives none.
+10. **`max_work` doesn't cover documents, whose default limit is 1 GiB.** A body of 10 MB of
+    `[{},{},…]` took 440 MB in `update_json` with the mask `name`, which keeps none of it, and 740 MB
+    with `$`. Limits doesn't mention `max_bytes`, or what a document costs.
