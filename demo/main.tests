@@ -1,4 +1,5 @@
 import system { FakeLog, FakeStdout }
+import tasks { Limits }
 
 test "the demo hides the password, reuses an answer, refuses a bad request and takes writes" {
   var stdout = FakeStdout.new()
@@ -85,4 +86,33 @@ test "two requests that would take minutes to compare are answered at once" {
     expect cache.respond(numbered("*.c", ".x"), allowed) == "\{}"
     expect cache.respond("profile", allowed) == `{"profile":{"name":"Ann","photos":["beach.png"]}}`
   }
+}
+
+// Each of the policy's thousand keys would get its own copy of the request's 90,000 patterns.
+fn costly_pair() -> (Mask, Text) {
+  exceptions = List.filled_by(1000, n => "-t{n}.*.secret").join(",")
+  letters = "abcdefghijklmnopqrstuvwxyz".char_list()
+  keys = List.filled_by(300, n => "{letters[n / 26]}{letters[n % 26]}").join(",")
+  (Mask.parse("$,{exceptions}"), "*.({keys}).({keys},secret)")
+}
+
+test "a request that would fill memory with the policy is refused, for a read and for a write" {
+  (policy, request) = costly_pair()
+  is_write = each(false, true)
+  printed = tasks.isolated(limits: Limits { memory: 200_000_000 }, () => {
+    var stdout = FakeStdout.new()
+    with Console = edit stdout {
+      if is_write {
+        _ = take_writes(policy, policy, [Write { mask: request, body: `{}` }])
+      } else {
+        serve(policy, [request])
+      }
+    }
+
+    stdout.out.utf8_lossy()
+  })
+
+  expect request.size == 1812
+  expect printed.lines()[1..]
+    == ["  refused: the mask takes more than 100000 units of work (max_work)"]
 }
