@@ -7,13 +7,14 @@ import json
 const record = `{"profile": {"name": "Ann", "photos": ["beach.png"], "password": "hunter2"},`
   + ` "friends": [{"name": "Bo", "phone": "555-0100"}, {"name": "Cy", "phone": "555-0101"}]}`
 
+// One stranger's mask is enough to make a pair too costly, so each pair is checked first.
+claim before Mask.intersection(a, b) { Mask.can_combine(a, b, _) returned true }
+claim before Mask.coverage(a, b) { Mask.can_combine(a, b, _) returned true }
+
 // The last request that had to read the record, and the answer that it got.
 type Cache { mask: Mask, answer: Text }
 
 fn Cache.respond(edit self, request: Str, allowed: Mask) -> Text {
-  // Clients chose both masks, and some pairs take minutes to compare.
-  claim before Mask.coverage(held, asked) { Mask.can_combine(held, asked, _) returned true }
-
   wanted = Mask.parse(request).intersection(allowed)
   if @mask.can_combine(wanted) {
     coverage = @mask.coverage(wanted)
@@ -46,6 +47,7 @@ fn check_policy(policy: Mask) {
 fn serve(allowed: Mask, requests: [Str]) {
   // Intersecting the policy with a request can erase its mistake, so it's checked by itself first.
   claim before Cache.respond(_, _, policy) { Mask.find_overlooked(policy, _) returned none }
+  claim Mask.union never called and Mask.difference never called
 
   check_policy(allowed)
 
@@ -62,6 +64,8 @@ data Write { mask: Str, body: Str }
 // Returns the record as it is after each write that isn't refused. Clients can change only what's
 // `writable`, and are shown only what's `allowed`.
 fn take_writes(allowed: Mask, writable: Mask, writes: [Write]) -> Text {
+  claim Mask.union never called and Mask.difference never called
+
   check_policy(allowed)
   check_policy(writable)
 
