@@ -13,7 +13,8 @@ None.
 5. Trimming never loses a selected leaf.
 6. A mask's text means what it says, and a mask that's printed reads back as the same mask.
    `parse`'s limits come first, so a mask that was built beyond them needs larger limits.
-7. No text from a client can crash my service, or make a mask that fills its memory.
+7. No text from a client can crash my service, or make a mask that fills its memory, when I take
+   requests as README.md shows. A pair that's too costly is refused before it's combined.
 8. With comments allowed, what a comment says never changes the answer, and never lets half of a
    surrogate pair through in a string.
 9. Checking a mask against a document gives none only if no member is overlooked. Otherwise its path

@@ -20,6 +20,16 @@ fn main() {
 }
 ```
 
+Those masks are the program's own. Take a client's with `parse_request`, which reads it and intersects it with what your policy allows:
+
+```stet
+policy = Mask.parse("$, -profile.password")
+wanted = Mask.parse_request("profile, friends.*.name", policy)
+Console.print("{wanted}")  // friends.*.name, profile, -profile.password
+```
+
+It refuses a request as too complex if that would cost too much. The plain operations never refuse, and one stranger's mask is enough to make them fill memory (see Limits).
+
 demo/main.stet is a longer example, with a cache, writes, and policies that it checks before it uses them.
 
 ## Writing a mask
@@ -59,6 +69,7 @@ Check a policy before you intersect it with a request, since that can erase the 
 | Call | What it does |
 |-|-|
 | `Mask.parse(text)` | Reads a mask, or fails with a `ParseError` |
+| `Mask.parse_request(text, policy)` | Reads a client's mask and intersects it with a policy, or fails with a `ParseError`, which is `:too_complex` if the pair is too costly |
 | `Mask.of([:key("links"), :key(host)])` | Makes a mask from one pattern's steps, each a `:key` or `:wildcard`. Use this for outside keys, and don't splice them into text |
 | `Mask.everything()`, `Mask.nothing()` | Every path, and none |
 | `a.union(b)`, `a.intersection(b)`, `a.difference(b)`, `a.complement()` | The operations on sets |
@@ -79,7 +90,7 @@ A value is kept if its own path is selected, or if something inside it is kept. 
 Dropping an item renumbers the rest, so a mask can't pick an array's item by position. `friends.0` fails with `NamesPosition` if `friends` is an array, and is an ordinary key if it's an object.
 
 ## Updating
-To take a write, intersect the client's mask with what it may change, and update the stored document from its body:
+To take a write, limit the client's mask to what it may change, and update the stored document from its body:
 
 ```stet
 policy = Mask.parse("$, -friends.*.phone")
@@ -87,7 +98,7 @@ stored = `{"id": 7, "friends": [{"name": "Bo"}, {"name": "Cy", "phone": "1"}]}`
 body = `{"friends": [{"name": "Bob", "phone": "9"}, {"name": "Cyd"}]}`
 
 // {"id":7,"friends":[{"name":"Bob"},{"name":"Cyd","phone":"1"}]}
-Console.print(Mask.parse("friends").intersection(policy).update_json(stored, body))
+Console.print(Mask.parse_request("friends", policy).update_json(stored, body))
 ```
 
 - A selected path takes the body's value, and is removed if the body has none there. `null` is an ordinary value.
@@ -121,7 +132,9 @@ Both apply to the patterns that groups stand for, so a text with groups is accep
 
 A mask's printed text can be much longer than the text that it came from, but it reads back under the same limits. So does the result of combining two masks, if `can_combine` allowed it with that `max_work` and neither is deeper than `max_depth`. A larger mask needs larger limits, and `a.can_combine(Mask.nothing(), max_work)` says whether a `max_work` is enough.
 
-The other calls on masks have no limit. Combining or comparing two takes at worst the product of their sizes, so if strangers chose both, or you keep joining their requests, ask `can_combine` first. A mask that you build hundreds of thousands of levels deep overflows the stack.
+`parse_request` takes the same two limits, and also refuses a request unless `can_combine` allows it and the policy with that `max_work`. The policy's own size counts, so one that's over `max_work` refuses every request.
+
+The other calls on masks are exact, and have no limit. Combining or comparing two takes at worst the product of their sizes, so ask `can_combine` first if a stranger chose either one, or you keep joining their requests. One stranger's mask is enough: a request of 2 KB can take gigabytes to intersect with a policy of a thousand exceptions. A mask that you build hundreds of thousands of levels deep overflows the stack.
 
 To join thousands of masks, use `Mask.union_all`, since each `union` copies the keys that it has so far. It has no limit on work either, so don't give it strangers' masks. A few dozen short ones can multiply until they fill memory, even if `parse` accepted each and `can_combine` allows every pair. Join those one at a time, and before each `union`, ask `can_combine` of what you've joined so far.
 
@@ -131,6 +144,7 @@ To join thousands of masks, use `Mask.union_all`, since each `union` copies the 
 Masks:
 - `of`, `everything`, `nothing`, `union`, `union_all`, `intersection`, `difference`, `complement` and `under` select exactly the paths that they should.
 - `coverage` says `:covered` only if no path is missed, and otherwise gives a path that really is.
+- `parse_request` gives the intersection of the policy and what `parse` reads, and refuses just when `parse` does or `can_combine` doesn't allow the pair. Neither it nor the demo intersects a pair that `can_combine` hasn't allowed.
 - Masks that select the same paths are equal. Complementing twice returns the original, and the axioms of a Boolean algebra hold with `==` (src/laws.stet).
 
 Trimming and checking:
@@ -163,7 +177,7 @@ Reading, printing and combining masks, `can_combine`, `coverage`, trimming, upda
 - That the default limits let in a thousand patterns that don't multiply. REVIEWS.md has a text for which they don't.
 - That a printed mask reads back, even with the least `max_work` that let it in.
 - That `max_work`, `max_depth` and `can_combine` bound a finished mask's size and depth, which is what keeps it from filling memory or the stack.
-- The time and memory that hostile masks take to read, print, trim and check with (test/costs.stet and test/large.stet).
+- The time and memory that hostile masks take to read, take as requests, print, trim and check with (test/costs.stet and test/large.stet).
 - That `union_all` joins 16,000 one-key masks in under a second.
 - That an update gives the first clash, and that `update_json` passes on `update`'s refusals.
 - That the members of a value that an update takes from the body alone are in the body's order.

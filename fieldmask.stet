@@ -78,6 +78,31 @@ pub fn Mask.parse(
   Mask { root: root else fail :too_complex(max_work) }
 }
 
+// Reads a client's mask as `parse` does, and returns the part of it that `policy` allows. A short
+// request can multiply with a large policy, so a pair that `can_combine` doesn't allow is refused
+// as too complex, before that work is done.
+pub fn Mask.parse_request(
+  text: Str,
+  policy: Mask,
+  max_depth: Size = default_max_depth,
+  max_work: Size = default_max_work,
+) -> Mask fails ParseError {
+  claim before Mask.intersection(a, b) { Mask.can_combine(a, b, max_work) returned true }
+  claim if Mask.parse(text, max_depth, max_work) returns request
+      and request.can_combine(policy, max_work) {
+    succeeds and result == request.intersection(policy)
+  } else {
+    fails
+  }
+
+  claim terminates
+  claim never panics except ["deep recursion", "deep values"]
+
+  request = Mask.parse(text, max_depth, max_work)
+  if not request.can_combine(policy, max_work) { fail :too_complex(max_work) }
+  request.intersection(policy)
+}
+
 // Reads one pattern, such as `friends.*`, to use as a prefix. It can't have a group. To put outside
 // text in a pattern, don't splice it into this text, but add a `:key` to the result.
 pub fn parse_pattern(text: Str, max_depth: Size = default_max_depth) -> List<Step>
@@ -221,7 +246,7 @@ pub fn Mask.covers(self, wanted: Mask) -> Bool {
 }
 
 // Whether joining, intersecting, subtracting or comparing these masks takes at most `max_work`. At
-// worst it takes the product of their sizes, so ask first if strangers chose both of them.
+// worst it takes the product of their sizes, so ask first if a stranger chose either of them.
 pub fn Mask.can_combine(self, other: Mask, max_work: Size = default_max_work) -> Bool {
   claim terminates
   claim never panics except ["deep recursion"]

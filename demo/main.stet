@@ -15,7 +15,7 @@ claim before Mask.coverage(a, b) { Mask.can_combine(a, b, _) returned true }
 type Cache { mask: Mask, answer: Text }
 
 fn Cache.respond(edit self, request: Str, allowed: Mask) -> Text {
-  wanted = Mask.parse(request).intersection(allowed)
+  wanted = Mask.parse_request(request, allowed)
   if @mask.can_combine(wanted) {
     coverage = @mask.coverage(wanted)
     Console.print("  the cache: {coverage}")
@@ -72,7 +72,7 @@ fn take_writes(allowed: Mask, writable: Mask, writes: [Write]) -> Text {
   var stored: Text = record
   for write in writes {
     Console.print("write: {write.mask} from {write.body}")
-    stored = Mask.parse(write.mask).intersection(writable).update_json(stored, write.body) catch e {
+    stored = Mask.parse_request(write.mask, writable).update_json(stored, write.body) catch e {
       // That's the service's own fault, so it isn't the client's to hear about.
       if e is Unreadable(:stored(error)) { fail error }
       Console.print("  refused: {e}")

@@ -1,3 +1,4 @@
+import fieldmask { ParseError }
 import system { FakeLog, FakeStdout }
 import tasks { Limits }
 
@@ -74,18 +75,23 @@ test "a policy that overlooks the friends' phones takes no write" {
 }
 
 // In order, so that this many are within the limits on reading.
-fn numbered(before: Str, after: Str) -> Text {
-  List.filled_by(24_000, n => "{before}{n.zero_pad(5)}{after}").join(",")
+fn numbered(count: Size, before: Str, after: Str) -> Text {
+  List.filled_by(count, n => "{before}{n.zero_pad(5)}{after}").join(",")
 }
 
 test "two requests that would take minutes to compare are answered at once" {
   var stdout = FakeStdout.new(), cache = Cache { mask: Mask.nothing(), answer: "\{}" }
   allowed = Mask.parse("$, -profile.password")
   with Console = edit stdout {
-    expect cache.respond(numbered("a", ".*.x"), allowed) == "\{}"
-    expect cache.respond(numbered("*.c", ".x"), allowed) == "\{}"
+    expect cache.respond(numbered(24_000, "a", ".*.x"), allowed) == "\{}"
+
+    // The policy's `profile` gets a copy of what's under the wildcard, which doubles the cost.
+    expect cache.respond(numbered(24_000, "*.c", ".x"), allowed) fails ParseError.too_complex(_)
+    expect cache.respond(numbered(16_000, "*.c", ".x"), allowed) == "\{}"
     expect cache.respond("profile", allowed) == `{"profile":{"name":"Ann","photos":["beach.png"]}}`
   }
+
+  expect stdout.out.utf8_lossy().lines()[1] == "  the cache: too costly to compare"
 }
 
 // Each of the policy's thousand keys would get its own copy of the request's 90,000 patterns.

@@ -97,8 +97,26 @@ fn check_groups() {
   })
 }
 
+fn check_requests() {
+  policy = Mask.parse("$," + joined(1000, n => "-t{n}.*.secret"))
+  letters = "abcdefghijklmnopqrstuvwxyz".char_list()
+  keys = joined(300, n => "{letters[n / 26]}{letters[n % 26]}")
+  check("taking a request that multiplies with the policy", time: 1s, () => {
+    _ = Mask.parse_request("*.({keys}).({keys},secret)", policy) catch e {
+      return e is :too_complex(_)
+    }
+
+    false
+  })
+
+  check("taking the widest request that the policy can copy", () => {
+    Mask.parse_request(in_order(95, "*.*.k"), policy).selects(["t999", "a", "k00094"])
+  })
+}
+
 fn main() {
   check_groups()
+  check_requests()
 
   for steps in [1, 7, 8, 100] {
     for step in ["a", "*", `"\n"`, "k".repeat(62)] {
