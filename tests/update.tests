@@ -35,8 +35,32 @@ test "an unselected value is only in the way of something that's kept" {
   expect updated("a.b", each(`{"a":null}`, `{"a":[]}`), `{"a":{"b":1}}`) == "in_the_way at a"
   expect updated("a.b", `{"a":null}`, `{"a":{"c":1}}`) == `{"a":null}`
   expect updated("a.b", `{}`, `{"a":{"c":1}}`) == `{}`
-  expect updated("a.b", `{"a":{"b":1}}`, `{"a":5}`) == `{"a":{}}`
   expect updated("a.x, z.x", `{"z":1,"a":2}`, `{"a":{"x":1},"z":{"x":1}}`) == "in_the_way at z"
+}
+
+test "a body of another kind can't erase what's selected inside an unselected value" {
+  (mask, stored) = ("name, email", `{"name":1,"email":3,"z":2}`)
+  expect updated(mask, stored, each(`[{"name":2}]`, `null`)) == "wrong_kind at $"
+  expect updated(mask, stored, `{}`) == `{"z":2}`
+  expect updated(mask, stored, `{"name":[1],"email":3,"z":[]}`) == `{"name":[1],"email":3,"z":2}`
+
+  expect updated("a.b", `{"a":{"b":1}}`, `{"a":5}`) == "wrong_kind at a"
+  expect updated("a.b", `{"a":{"b":1}}`, each(`{"a":{}}`, `{}`)) == `{"a":{}}`
+  expect updated("a.b", `{"a":{"c":1}}`, `{"a":5}`) == `{"a":{"c":1}}`
+}
+
+fn with_names_from(body: Str) -> Text {
+  updated("friends.*.name", `{"friends":[{"name":"Bo","phone":"2"}]}`, body)
+}
+
+test with_names_from {
+  `{"friends":[]}`                  => "lengths_differ at friends"
+  `{"friends":[{},{}]}`             => "lengths_differ at friends"
+  `{"friends":["Cy"]}`              => "wrong_kind at friends.0"
+  `{"friends":{"name":"Cy"}}`       => "wrong_kind at friends"
+  `{"friends":{"x":{"name":"Cy"}}}` => "in_the_way at friends"
+  `{"friends":[{}]}`                => `{"friends":[{"phone":"2"}]}`
+  `{}`                              => `{"friends":[{"phone":"2"}]}`
 }
 
 const friends = `{"friends":[{"name":"Bo"},{"name":"Cy","phone":"1"}]}`
@@ -46,7 +70,7 @@ test "items stay in place if one of them has something unselected inside it" {
   expect updated(mask, friends, `{"friends":[{"name":"Bob","phone":"9"},{"name":"Cyd"}]}`)
     == `{"friends":[{"name":"Bob"},{"name":"Cyd","phone":"1"}]}`
   expect updated(mask, friends, `{"friends":[{"name":"Cy"}]}`) == "lengths_differ at friends"
-  expect updated(mask, friends, `{"friends":[]}`) == "would_lose at friends.1"
+  expect updated(mask, friends, `{"friends":[]}`) == "lengths_differ at friends"
 
   body = `{"friends":[{"name":"Cy"},{"name":"Di","phone":"9"}]}`
   expect updated(mask, `{"friends":[{"name":"Bo"}]}`, body)
@@ -81,7 +105,8 @@ test "a clash names the first value, and nothing inside it" {
   expect updated("$, -a.b.c", `{"a":{"b":{"c":1}}}`, `7`) == "would_lose at $"
   expect updated("*.x", `[1,2]`, `[{"x":1}]`) == "lengths_differ at $"
   expect updated("*.x", `[{},2,3]`, `[{"x":1},{"x":2},{"x":3}]`) == "in_the_way at 1"
-  expect updated("a.*, -a.*.x", `{"a":[1,{"x":1}]}`, `{"a":5}`) == "would_lose at a.1"
+  expect updated("a.*, -a.*.x", `{"a":[1,{"x":1}]}`, `{}`) == "would_lose at a.1"
+  expect updated("a.*, -a.*.x", `{"a":[1,{"x":1}]}`, `{"a":5}`) == "wrong_kind at a"
 }
 
 test updated {
