@@ -350,6 +350,13 @@ pub fn Mask.update(self, stored: Tree, body: Tree) -> Tree fails NamesPosition |
     trim.trimmed_places(@root, body, @trim(body), place)
   }
 
+  // What's selected is never erased by a body of the wrong shape.
+  claim if succeeds {
+    every place: Place { update.is_matched(@root, stored, body, place) }
+  } by {
+    update.update_matches(@root, stored, body, result, place)
+  }
+
   // Each member and item is updated by those rules, and stored members keep their order.
   claim if succeeds { update.is_update(@root, stored, body, result) }
 

@@ -1,4 +1,5 @@
-// Proves, from what an update gives, that it leaves hidden values alone and trims as the body does.
+// Proves, from what an update gives, that it leaves hidden values alone, takes no body of the wrong
+// shape, and trims as the body does.
 
 part of update
 
@@ -80,6 +81,32 @@ proof fn replacing_spares(node: Node, stored: Tree?, body: Tree?, updated: Tree?
       rest,
     )
   }
+}
+
+// If the value that's stored at the place is hidden and has something selected inside it, the body
+// has the same kind of value there, or nothing. If both have an array, and the stored one has both
+// hidden and selected values inside it, they're equally long.
+pub spec fn is_matched(node: Node, stored: Tree?, body: Tree?, place: Place) -> Bool {
+  match place {
+    :here => if stored is some(:list(items)) and body is some(:list(sent)) {
+      items.size == sent.size
+        or not has_hidden(node, :list(items))
+        or every item in items { not has_selected(node.others(), item) }
+    } else {
+      node.has_root() or not is_kept(node, stored) or body is none or shell(body) == shell(stored)
+    }
+    :in_member(name, rest) => {
+      is_matched(node.after(:key(name)), member_of(stored, name), member_of(body, name), rest)
+    }
+    :in_item(at, rest) => {
+      is_matched(node.others(), items_of(stored).get(at), items_of(body).get(at), rest)
+    }
+  }
+}
+
+pub proof fn update_matches(node: Node, stored: Tree?, body: Tree?, updated: Tree?, place: Place) {
+  require is_update(node, stored, body, updated)
+  claim is_matched(node, stored, body, place)
 }
 
 pub proof fn update_trims_as_body(

@@ -201,6 +201,27 @@ test "an update leaves what's unselected, and trims as the body does" (
   }
 }
 
+test "a value only goes from inside an unselected one if the body has that kind there, or nothing" (
+  drawn: Formula,
+  pattern: Pattern,
+  x: Pair,
+  y: Pair,
+) {
+  for formula in formulas(drawn, pattern) {
+    mask = formula.mask()
+    for (stored, body) in documents(x, y) {
+      updated = mask.update(stored, body) catch Clash(_) { continue }
+      for (path, value) in unselected(formula, stored) {
+        removed = paths_inside(stored, [])
+          .filter(inner => inner.starts_with(path) and value_at(updated, inner) is none)
+
+        sent = value_at(body, path)
+        expect removed.is_empty() or sent is none or kind(sent) == kind(value)
+      }
+    }
+  }
+}
+
 test "a document isn't changed by itself, or by its trimmed form" (
   drawn: Formula,
   pattern: Pattern,
