@@ -35,6 +35,8 @@ None.
     do.
 16. A text without a parenthesis outside its quoted keys gives the same mask as it did before there
     were groups, or is refused for the same reason at the same offset.
+17. An update removes a selected value from inside an unselected object or array only if the body
+    has the same kind of value there, or nothing.
 
 ## Other rules
 - A wildcard matches exactly one key.

@@ -101,11 +101,11 @@ body = `{"friends": [{"name": "Bob", "phone": "9"}, {"name": "Cyd"}]}`
 Console.print(Mask.parse_request("friends", policy).update_json(stored, body))
 ```
 
-- A selected path takes the body's value, and is removed if the body has none there. `null` is an ordinary value.
+- A selected path takes the body's value, and is removed if the body has none there. `null` is an ordinary value. But a body of the wrong shape is refused, so `name, email` doesn't erase both from the body `null` or `[]`, as it does from `{}`.
 - Stored values at unselected paths stay, even objects and arrays that end up empty. The body's are ignored.
 - Where nothing is stored, what trimming keeps of the body is added.
 - Objects are updated member by member. Stored members keep their order, and new ones follow in the body's.
-- An array with nothing unselected inside it gets the items that trimming keeps of the body's, however many. Any other keeps its items, and each is updated from the body's item at its position, or from nothing if trimming would keep none of the body's.
+- An array with nothing unselected inside it gets the items that trimming keeps of the body's, however many. Any other keeps its items, and each is updated from the body's item at its position, or from nothing if the body has no array there.
 
 That gives arrays with something unselected inside them two limits:
 - Items are paired by position, so a client that reorders them goes unnoticed. Swapping the two friends above would give Cy's phone to Bob.
@@ -117,7 +117,8 @@ An update fails with `NamesPosition` if trimming either document would. Otherwis
 |-|-|
 | `:would_lose` | A selected object or array has something unselected inside it, and the body has nothing there, or another kind of value |
 | `:in_the_way` | Trimming keeps something of the body's at an unselected path, where another kind of value is stored, even `null` |
-| `:lengths_differ` | An array has something unselected inside it, trimming would keep some of the body's items, and the arrays aren't equally long before trimming |
+| `:lengths_differ` | Both have an array, the stored one has something unselected inside it, trimming would keep an item of either, and they aren't equally long before trimming |
+| `:wrong_kind` | Trimming keeps something of an object or array that's stored at an unselected path, and the body has another kind of value there, even `null`. If it's also in the way, you get that |
 
 You get the first in the stored document's order, with a value before what's inside it. Its path has real positions, and never goes inside that value, since the client may not know what's hidden there.
 
@@ -154,6 +155,7 @@ Trimming and checking:
 
 Updating:
 - `update` never changes, moves or removes a stored value whose path isn't selected. Such a value keeps its position in an array, even if the client has reordered the items. The only unselected values that it adds are objects and arrays that lead to a selected one.
+- `update` only succeeds if, wherever an unselected object or array has something selected inside it, the body has the same kind of value or nothing. Where both have an array, and the stored one has both selected and unselected values inside it, they're equally long.
 - Trimming what `update` returns gives what trimming the body does, apart from the order of members.
 - Each member and item is updated by the rules under Updating. Stored members keep their order, except inside an array that's replaced by the body's.
 - `update` is refused for a position exactly when trimming one of the documents would be. Otherwise it's refused just when there's a clash, and the path leads to a stored value that has that kind of clash. That it's the first clash is only tested.

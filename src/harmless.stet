@@ -107,6 +107,50 @@ pub spec fn is_matched(node: Node, stored: Tree?, body: Tree?, place: Place) -> 
 pub proof fn update_matches(node: Node, stored: Tree?, body: Tree?, updated: Tree?, place: Place) {
   require is_update(node, stored, body, updated)
   claim is_matched(node, stored, body, place)
+
+  if node is :whole(false) { nothing_is_kept(node, stored) }
+  if stored is not some(value) {
+    no_risk_matches(node, stored, body, place)
+  } else if node is :whole(false)
+      or not are_merged(value, body)
+      or node.has_root() and not has_hidden(node, value) {
+    no_risk_matches(node, stored, body, place)
+  } else if place is :in_member(name, rest) {
+    (before, sent) = (member_of(stored, name), member_of(body, name))
+    if value is :object(_) {
+      update_matches(node.after(:key(name)), before, sent, member_of(updated, name), rest)
+    } else {
+      no_risk_matches(node.after(:key(name)), before, sent, rest)
+    }
+  } else if place is :in_item(at, rest) {
+    (before, sent) = (items_of(stored).get(at), items_of(body).get(at))
+    if before is not none
+        and sent is not none
+        and has_hidden(node, value)
+        and items_of(stored).size == items_of(body).size {
+      update_matches(node.others(), before, sent, items_of(updated).get(at), rest)
+    } else {
+      no_risk_matches(node.others(), before, sent, rest)
+    }
+  }
+}
+
+// Any body will do if it's absent, or if the stored value has nothing selected or nothing hidden.
+proof fn no_risk_matches(node: Node, stored: Tree?, body: Tree?, place: Place) {
+  require body is none
+    or not is_kept(node, stored)
+    or stored is some(value) and node.has_root() and not has_hidden(node, value)
+  claim is_matched(node, stored, body, place)
+
+  match place {
+    :here => {}
+    :in_member(name, rest) => {
+      no_risk_matches(node.after(:key(name)), member_of(stored, name), member_of(body, name), rest)
+    }
+    :in_item(at, rest) => {
+      no_risk_matches(node.others(), items_of(stored).get(at), items_of(body).get(at), rest)
+    }
+  }
 }
 
 pub proof fn update_trims_as_body(
@@ -247,7 +291,7 @@ pub proof fn update_picks_no_more(
         update_picks_no_more(node.others(), none, kept_items(node, sent).get(at), item, position)
       }
     } else if stored is some(value) {
-      prove value is :list(_) and are_items_updated(node, value, sent, items)
+      prove value is :list(_) and are_items_updated(node, value, body, items)
       prove every at, item in items { not picks_item(node.others(), item, position) } by {
         prove is_update(node.others(), items_of(stored).get(at), partner(value, sent, at), item)
         update_picks_no_more(

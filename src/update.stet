@@ -25,6 +25,9 @@ pub type ClashKind =
   | in_the_way
   // An array has something unselected inside it, and the body's items can't be paired with its own.
   | lengths_differ
+  // Trimming keeps something of an unselected object or array, and the body has another kind of
+  // value there, of which it keeps nothing.
+  | wrong_kind
 
 // `path` leads to the stored value, with each item's real position. It never goes inside that
 // value, since the client may not know what's hidden there.
@@ -37,6 +40,7 @@ Clash is Shown {
       :would_lose => "the update would lose something unselected inside {place}"
       :in_the_way => "another kind of value is in the way at {place}"
       :lengths_differ => "the arrays' lengths differ at {place}"
+      :wrong_kind => "the body has the wrong kind of value at {place}"
     }
   }
 }
@@ -80,7 +84,7 @@ fn update_value(node: Node, stored: Tree, body: read Tree?, trail: [Int]) -> Tre
   proved require is_trail(node, stored, trail)
   claim if succeeds { is_update(node, stored, body, result) }
   claim if fails NamesPosition(refusal) {
-    body is some(sent) and picks_item(node, sent, refusal.position)
+    picks_item(node, stored, refusal.position) or picks(node, body, refusal.position)
   }
 
   claim if fails Clash(clash) {
@@ -98,9 +102,7 @@ fn update_value(node: Node, stored: Tree, body: read Tree?, trail: [Int]) -> Tre
       return update_object(node, stored, sent, trail)
     }
 
-    if stored is :list(_) and sent is :list(items) {
-      return update_array(node, stored, items, trail)
-    }
+    if stored is :list(_) and sent is :list(_) { return update_array(node, stored, body, trail) }
   }
 
   kept = if body is some(sent) { trim(node, sent) } else { none }
@@ -110,11 +112,14 @@ fn update_value(node: Node, stored: Tree, body: read Tree?, trail: [Int]) -> Tre
   }
 
   if kept is not none { fail Clash { kind: :in_the_way, path: [] } }
+  if body is not none and trim(node, stored) is not none {
+    fail Clash { kind: :wrong_kind, path: [] }
+  }
 
   // The value stays, and what's selected inside it goes.
   match stored {
     :object(_) => update_object(node, stored, json.from_members([]), trail)
-    :list(_) => update_array(node, stored, [], trail)
+    :list(_) => update_array(node, stored, none, trail)
     else => stored
   }
 }
@@ -127,7 +132,10 @@ fn update_object(node: Node, stored: Tree, body: Tree, trail: [Int]) -> Tree
   }
 
   claim if succeeds { are_in_order(node, stored, body, result) }
-  claim if fails NamesPosition(refusal) { picks_item(node, body, refusal.position) }
+  claim if fails NamesPosition(refusal) {
+    picks_item(node, stored, refusal.position) or picks_item(node, body, refusal.position)
+  }
+
   claim if fails Clash(clash) {
     has_clash(node, stored, body, clash.kind, route_of(clash.path))
   }
@@ -188,31 +196,34 @@ fn update_object(node: Node, stored: Tree, body: Tree, trail: [Int]) -> Tree
   updated
 }
 
-fn update_array(node: Node, stored: Tree, body: [Tree], known: [Int]) -> Tree
+fn update_array(node: Node, stored: Tree, body: read Tree?, known: [Int]) -> Tree
     fails NamesPosition | Clash {
-  proved require stored is :list(_) and is_trail(node, stored, known)
+  proved require stored is :list(_) and body is none | some(:list(_))
+  proved require is_trail(node, stored, known)
   claim if succeeds {
     result is :list(items) and are_items_updated(node, stored, body, items)
   }
 
   claim if fails NamesPosition(refusal) {
-    any item in body { picks_item(node.others(), item, refusal.position) }
+    picks_item(node, stored, refusal.position) or picks(node, body, refusal.position)
   }
 
   claim if fails Clash(clash) {
-    has_clash(node, stored, Tree.list(body), clash.kind, route_of(clash.path))
+    has_clash(node, stored, body, clash.kind, route_of(clash.path))
   }
 
   claim terminates
   decreases (stored.weight(), 0)
 
+  sent: [Tree] = if body is some(array) { values(array) } else { [] }
   trail = if known.is_empty() { find_hidden(node, stored) } else { copy known }
-  if trail.is_empty() { return :list(trim_items(node, body)) }
+  if trail.is_empty() { return :list(trim_items(node, sent)) }
 
-  // A body's item that trimming drops has the effect of none at all. So with equal lengths, there's
-  // no need to ask whether any is kept.
-  is_paired = values(stored).size == body.size
-  if not is_paired and not trim_items(node, body).is_empty() {
+  // If trimming keeps no item of either, nothing changes, so their lengths don't matter.
+  is_paired = values(stored).size == sent.size
+  if not is_paired
+      and body is not none
+      and not (trim_items(node, sent).is_empty() and trim_items(node, values(stored)).is_empty()) {
     fail Clash { kind: :lengths_differ, path: [] }
   }
 
@@ -220,14 +231,14 @@ fn update_array(node: Node, stored: Tree, body: [Tree], known: [Int]) -> Tree
   for at, item in values(stored) {
     invariant if is_paired or not node.others().has_root() {
       updated.size == at and every i in 0..at {
-        is_update(node.others(), values(stored)[i], partner(stored, body, i), updated.get(i))
+        is_update(node.others(), values(stored)[i], partner(stored, sent, i), updated.get(i))
       }
     } else {
       every i in 0..at { not has_hidden(node.others(), values(stored)[i]) }
     }
 
-    sent: read Tree? = if is_paired { body.get(at) } else { none }
-    value = update_value(node.others(), item, sent, follow(trail, at)) catch Clash(clash) {
+    paired: read Tree? = if is_paired { sent.get(at) } else { none }
+    value = update_value(node.others(), item, paired, follow(trail, at)) catch Clash(clash) {
       fail clash.under("{at}")
     }
 

@@ -14,13 +14,13 @@ pub spec fn is_update(node: Node, stored: Tree?, body: Tree?, updated: Tree?) ->
       return not has_hidden(node, value) and trims_to(node, body, updated)
     }
 
-    if is_kept(node, body) { return false }
+    if is_kept(node, body) or body is not none and is_kept(node, stored) { return false }
   }
 
   shell(updated) == shell(stored) and match value {
     :object(_) =>
       are_members_updated(node, value, body, updated) and are_in_order(node, value, body, updated)
-    :list(_) => are_items_updated(node, value, items_of(body), items_of(updated))
+    :list(_) => are_items_updated(node, value, body, items_of(updated))
     else => true
   }
 }
@@ -60,14 +60,14 @@ spec fn added(node: Node, stored: Tree, sent: [Text], body: Tree?) -> [Text] {
   )
 }
 
-spec fn are_items_updated(node: Node, stored: Tree, body: [Tree], updated: [Tree]) -> Bool {
+spec fn are_items_updated(node: Node, stored: Tree, body: Tree?, updated: [Tree]) -> Bool {
   decreases (stored.weight(), 0)
 
-  if not has_hidden(node, stored) { return items_trim_to(node, body, updated) }
+  if not has_hidden(node, stored) { return items_trim_to(node, items_of(body), updated) }
   not lengths_differ(node, stored, body)
     and updated.size == items_of(stored).size
     and every at, item in items_of(stored) {
-      is_update(node.others(), item, partner(stored, body, at), updated.get(at))
+      is_update(node.others(), item, partner(stored, items_of(body), at), updated.get(at))
     }
 }
 
@@ -95,9 +95,13 @@ spec fn is_clash(node: Node, stored: Tree, body: Tree?, kind: ClashKind) -> Bool
   match kind {
     :would_lose => node.has_root() and has_hidden(node, stored) and not are_merged(stored, body)
     :in_the_way => not node.has_root() and is_kept(node, body) and shell(body) != shell(stored)
-    :lengths_differ => stored is :list(_)
-      and has_hidden(node, stored)
-      and lengths_differ(node, stored, items_of(body))
+    :lengths_differ =>
+      stored is :list(_) and has_hidden(node, stored) and lengths_differ(node, stored, body)
+    :wrong_kind => not node.has_root()
+      and has_selected(node, stored)
+      and body is not none
+      and shell(body) != shell(stored)
+      and not is_kept(node, body)
   }
 }
 
@@ -111,8 +115,10 @@ spec fn partner(stored: Tree, body: [Tree], at: Int) -> Tree? {
   if items_of(stored).size == body.size { body.get(at) } else { none }
 }
 
-spec fn lengths_differ(node: Node, stored: Tree, body: [Tree]) -> Bool {
-  items_of(stored).size != body.size and not kept_items(node, body).is_empty()
+spec fn lengths_differ(node: Node, stored: Tree, body: Tree?) -> Bool {
+  body is some(:list(sent))
+    and items_of(stored).size != sent.size
+    and not (kept_items(node, sent).is_empty() and kept_items(node, items_of(stored)).is_empty())
 }
 
 // Whether anything inside `tree` is hidden.

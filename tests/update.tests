@@ -130,6 +130,7 @@ test "each clash says what's wrong, and where" {
     `the update would lose something unselected inside "a.b".1`,
     `another kind of value is in the way at "a.b".1`,
     `the arrays' lengths differ at "a.b".1`,
+    `the body has the wrong kind of value at "a.b".1`,
   ]
 }
 

@@ -123,10 +123,14 @@ fn plain_update(formula: Formula, stored: Tree?, body: Tree?, path: List<Text>) 
     if formula.selects(path) and has_unselected { fail Clash { kind: :would_lose, path } }
     if formula.selects(path) { return kept }
     if kept is not none { fail Clash { kind: :in_the_way, path } }
+    if body is not none and plain_trim(formula, stored, path) is not none {
+      fail Clash { kind: :wrong_kind, path }
+    }
+
     sent = none
   } else if value is :list(items) {
     if not has_unselected { return with_parts(value, parts(kept)) }
-    if parts(kept).is_empty() {
+    if parts(kept).is_empty() and parts(plain_trim(formula, stored, path)).is_empty() {
       sent = none
     } else if parts(body).size != items.size {
       fail Clash { kind: :lengths_differ, path }
