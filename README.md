@@ -107,9 +107,26 @@ Console.print(Mask.parse_request("friends", policy).update_json(stored, body))
 - Objects are updated member by member. Stored members keep their order, and new ones follow in the body's.
 - An array with nothing unselected inside it gets the items that trimming keeps of the body's, however many. Any other keeps its items, and each is updated from the body's item at its position, or from nothing if the body has no array there.
 
-That gives arrays with something unselected inside them two limits:
+That gives arrays with something unselected inside them three limits:
 - Items are paired by position, so a client that reorders them goes unnoticed. Swapping the two friends above would give Cy's phone to Bob.
-- Nobody can add or remove an item through that mask. Where the items themselves aren't selected, as with `friends.*.name`, that goes for any array that isn't empty.
+- The array's length can't change through that mask. Where the items themselves aren't selected, as with `friends.*.name`, that goes for any array that isn't empty.
+- If trimming dropped an item, one that a client adds can overwrite another. `friends.*.name` trims `{"friends":[{"phone":"1"},{"name":"Bo","phone":"2"}]}` to `{"friends":[{"name":"Bo"}]}`. If the client adds Cy and writes that back, the lengths match, so Bo gets the first friend's phone and Cy gets Bo's. That body could just as well mean to name the first friend, so it isn't refused.
+
+So when a client writes back what it read, use a mask that selects the items themselves, for both the read and the write. Every item then keeps its place, and adding one is refused:
+
+```stet
+names = Mask.parse("friends.*, -friends.*.*, friends.*.name")
+stored = `{"friends":[{"phone":"1"},{"name":"Bo","phone":"2"}]}`
+Console.print(names.trim_json(stored) else "null")  // {"friends":[{},{"name":"Bo"}]}
+
+// {"friends":[{"phone":"1"},{"name":"Bob","phone":"2"}]}
+Console.print(names.update_json(stored, `{"friends":[{},{"name":"Bob"}]}`))
+
+// This fails, since the arrays' lengths differ at friends.
+_ = names.update_json(stored, `{"friends":[{},{"name":"Bo"},{"name":"Cy"}]}`)
+```
+
+Such a mask also shows how many items there are, and any item that isn't an object or an array. If nothing in the stored array is unselected, there's nothing to mix up, and items can be added as usual. With `parse_request`, both the request and the policy have to select the items.
 
 An update fails with `NamesPosition` if trimming either document would. Otherwise it only fails with a `Clash`, which has a `kind` and a `path`:
 
@@ -184,6 +201,7 @@ Reading, printing and combining masks, `can_combine`, `coverage`, trimming, upda
 - That an update gives the first clash, and that `update_json` passes on `update`'s refusals.
 - That the members of a value that an update takes from the body alone are in the body's order.
 - That updating a document from itself changes nothing, and that updating it from its trimmed form changes nothing or is refused because lengths differ.
+- That through a mask which selects the items themselves, an array can be read and written back, and is refused with an item added.
 - That updating large documents takes a few times as long as trimming both, and no more (test/update_costs.stet).
 - That a covered request can be answered from the earlier answer.
 - That what a comment says never changes `trim_json`'s answer, and never hides half of a surrogate pair in a string.

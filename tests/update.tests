@@ -90,6 +90,28 @@ test "unselected items stay, and are paired with the body's before those are tri
   ) == `{"tags":["a"],"pet":{"name":"Max"}}`
 }
 
+const one_unnamed = `{"friends":[{"phone":"1"},{"name":"Bo","phone":"2"}]}`
+
+test "items are paired by position even if trimming dropped one, so a field can be filled in" {
+  mask = "friends.*.name"
+  expect Mask.parse(mask).trim_json(one_unnamed) == `{"friends":[{"name":"Bo"}]}`
+  expect updated(mask, one_unnamed, `{"friends":[{"name":"Al"},{"name":"Bo"}]}`)
+    == `{"friends":[{"phone":"1","name":"Al"},{"name":"Bo","phone":"2"}]}`
+
+  // This is the limit that README.md gives: an added item can't be told from that.
+  expect updated(mask, one_unnamed, `{"friends":[{"name":"Bo"},{"name":"Cy"}]}`)
+    == `{"friends":[{"phone":"1","name":"Bo"},{"name":"Cy","phone":"2"}]}`
+}
+
+test "a mask that selects the items themselves keeps each in its place, and refuses another" {
+  mask = "friends.*, -friends.*.*, friends.*.name"
+  expect Mask.parse(mask).trim_json(one_unnamed) == `{"friends":[{},{"name":"Bo"}]}`
+  expect updated(mask, one_unnamed, `{"friends":[{},{"name":"Bo"},{"name":"Cy"}]}`)
+    == "lengths_differ at friends"
+  expect updated(mask, one_unnamed, `{"friends":[{},{"name":"Bob"}]}`)
+    == `{"friends":[{"phone":"1"},{"name":"Bob","phone":"2"}]}`
+}
+
 test "a position is refused in either document, before any clash" {
   expect updated("a.b, c.0", `{"a":1}`, `{"a":{"b":2},"c":[]}`) fails NamesPosition {
     position: "0",

@@ -242,3 +242,22 @@ test "a document isn't changed by itself, or by its trimmed form" (
     }
   }
 }
+
+test "if items are selected, what's read can be written back, but not with one more" (
+  items: List<Pair>,
+  added: Pair,
+) {
+  mask = Mask.parse("*, -*.*, *.a")
+  hidden = json.parse(`{"b":1}`).tree()
+  for at in 0..=min(items.size, 4) {
+    var stored = items.filter_map(item => item.side(false))
+    stored.insert(min(at, stored.size), hidden)
+    some(:list(read)) = mask.trim(:list(stored)) else panic("each item is selected")
+    expect read.size == stored.size
+    expect mask.update(:list(stored), :list(read)) == :list(stored)
+    expect mask.update(:list(stored), :list(read + [added.side(true) else :null])) fails Clash {
+      kind: :lengths_differ,
+      path: [],
+    }
+  }
+}
