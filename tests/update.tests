@@ -187,6 +187,14 @@ test "the options are for both texts" {
   expect mask.update_json(`{}`, `{"a":[[]]}`, shallow) fails Unreadable.body(_)
 }
 
+test "a result that would be over the limit on bytes is refused" {
+  (mask, stored, body) = (Mask.parse("b"), `{"a":"0123456789"}`, `{"b":"0123456789"}`)
+  expect mask.update_json(stored, body, json.Options { max_bytes: each(30, 34) }) fails _
+  expect mask.update_json(stored, body, json.Options { max_bytes: 35 })
+    == `{"a":"0123456789","b":"0123456789"}`
+  expect mask.update_json(stored, body, json.Options { max_bytes: 17 }) fails Unreadable.stored(_)
+}
+
 test "only the body's error blames the client" {
   (mask, options) = (Mask.everything(), json.Options { from_request: true })
   bad = each("\{", `"\ud83d"`)
