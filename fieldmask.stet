@@ -412,6 +412,9 @@ pub fn Mask.update_json(
     }
   }
 
+  // What's written is never too large to read again.
+  claim if succeeds { result.size <= options.max_bytes and result.size <= json.max_size }
+
   // A text that can't be read is refused before anything else, and the stored one first.
   claim if is_strict(options) {
     (fails Unreadable(:stored(_))) == not is_readable(stored, options)

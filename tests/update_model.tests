@@ -261,3 +261,26 @@ test "if items are selected, what's read can be written back, but not with one m
     }
   }
 }
+
+fn depth(tree: Tree) -> Int { paths_inside(tree, []).map(path => path.size).max() else 0 }
+
+test "a text that an update returns can be read again with the same options" (
+  drawn: Formula,
+  pattern: Pattern,
+  x: Pair,
+  y: Pair,
+  given: json.Options,
+) {
+  for formula in formulas(drawn, pattern) {
+    mask = formula.mask()
+    for (stored, body) in documents(x, y) {
+      // These only just let both texts in. An empty object or array may need one more level.
+      max_bytes = max(stored.json().size, body.json().size)
+      for max_depth in [0, 1].map(extra => max(depth(stored), depth(body)) + extra) {
+        options = json.Options { ..given, max_bytes, max_depth }
+        text = mask.update_json(stored.json(), body.json(), options) catch _ { continue }
+        expect Mask.everything().trim_json(text, options) == text
+      }
+    }
+  }
+}
