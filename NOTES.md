@@ -29,14 +29,16 @@ None.
     nothing either, or is refused because lengths differ. A mask that trimming refuses for a position
     is refused here too.
 14. An update is refused only for a text that can't be read, for a position that trimming either
-    document would refuse, or for a clash, in that order. A clash gives the first stored value that
-    clashes, and never a path inside it, since the client may not know what's hidden there.
+    document would refuse, for a clash, or for a text that would be over the limit on bytes, in that
+    order. A clash gives the first stored value that clashes, and never a path inside it, since the
+    client may not know what's hidden there.
 15. A mask that's read from a text with groups selects just the paths that the written-out patterns
     do.
 16. A text without a parenthesis outside its quoted keys gives the same mask as it did before there
     were groups, or is refused for the same reason at the same offset.
 17. An update removes a selected value from inside an unselected object or array only if the body
     has the same kind of value there, or nothing.
+18. A text that an update returns can be read again with the same options.
 
 ## Other rules
 - A wildcard matches exactly one key.
@@ -70,3 +72,5 @@ None.
   order.
 - An error in an update's stored text never has `from_request` set, whatever the options say, since
   it isn't the client's fault. The text is still read by those options.
+- A result that's too large is refused with the limit, and not its size, since that would tell the
+  client how much is hidden. A `max_bytes` above the json module's own limit counts as that limit.

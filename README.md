@@ -139,7 +139,9 @@ An update fails with `NamesPosition` if trimming either document would. Otherwis
 
 You get the first in the stored document's order, with a value before what's inside it. Its path has real positions, and never goes inside that value, since the client may not know what's hidden there.
 
-`update_json` takes the same options as `trim_json`, and first reads both texts by the same rules (see Limits). If it can't, it fails with `Unreadable.stored(error)`, which is the service's fault, or else `Unreadable.body(error)`, which is the client's. Numbers stay as they were written. The result has the hidden values too, so trim it before you show it to the client.
+`update_json` takes the same options as `trim_json`, and first reads both texts by the same rules (see Limits). If it can't, it fails with `Unreadable.stored(error)`, which is the service's fault, or else `Unreadable.body(error)`, which is the client's. After every other refusal, it fails with `TooLarge` if the result would be over the options' `max_bytes`, which is the client's fault too. So a text that it returns can be read again with the same options.
+
+Numbers stay as they were written. The result has the hidden values too, so trim it before you show it to the client.
 
 ## Limits
 Wildcards multiply, so a few dozen short patterns can describe a mask that wouldn't fit in memory. `Mask.parse` takes two limits, which you can change:
@@ -179,7 +181,9 @@ Updating:
 
 Documents as text. With `allow_comments`, `allow_duplicates` or `keep_deeper_raw` turned on, these two are only tested:
 - `trim_json` writes what `trim` makes of the document. It refuses only what `trim` would, text that isn't JSON within its options, and half of a surrogate pair.
-- What `update_json` writes is what `update` makes of the two documents. It calls a text unreadable just when `trim_json` couldn't read it, and says which one, the stored one first. That its other refusals are `update`'s is only tested.
+- What `update_json` writes is what `update` makes of the two documents. It calls a text unreadable just when `trim_json` couldn't read it, and says which one, the stored one first. It only gives `TooLarge` if `update` succeeds and its result is over the limit. That its other refusals are `update`'s is only tested.
+
+Whatever the options are, `update_json` never returns a text that's over their limit on bytes. That's checked on every call. That the text can be read again in every other way is only tested.
 
 Masks as text. Turning a text into patterns, and patterns into a text, is only tested. So it isn't proved that a text with groups means the same as its written-out form. These parts are proved:
 - Of the patterns that were read, the last one that matches a path decides.

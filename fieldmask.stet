@@ -392,14 +392,25 @@ pub Unreadable is Shown {
   }
 }
 
+// An update's result would be too large to read again, which is the client's fault. This doesn't
+// have the result's size, which would tell the client how much is hidden.
+pub data TooLarge { max_bytes: Int }
+
+TooLarge is Shown {
+  fn text(self) -> Text {
+    "the updated document would be over {@max_bytes} bytes (max_bytes)"
+  }
+}
+
 // The same as `update`, for documents that are text. Each is read as `trim_json` would, the stored
-// one first, and numbers are kept exactly as they're written.
+// one first, and numbers are kept exactly as they're written. Last of all, it's refused if the
+// result is over the options' limit on bytes.
 pub fn Mask.update_json(
   self,
   stored: [u8],
   body: [u8],
   options: json.Options = json.Options {},
-) -> Text fails Unreadable | NamesPosition | Clash {
+) -> Text fails Unreadable | NamesPosition | Clash | TooLarge {
   // What's written is the update of what was read, so `update`'s claims hold of the text.
   claim if succeeds and is_strict(options) {
     any before: Tree {
@@ -413,7 +424,21 @@ pub fn Mask.update_json(
   }
 
   // What's written is never too large to read again.
-  claim if succeeds { result.size <= options.max_bytes and result.size <= json.max_size }
+  claim if succeeds {
+    result.size <= options.max_bytes and result.size <= json.max_size
+  }
+
+  // It's only refused for its size if nothing else is wrong, and the result really is too large.
+  claim if is_strict(options) and fails TooLarge(_) {
+    any before: Tree {
+      any sent: Tree {
+        is_text_of(stored, options, before)
+          and is_text_of(body, options, sent)
+          and @update(before, sent) returns after
+          and after.json_text().size > min(options.max_bytes, json.max_size)
+      }
+    }
+  }
 
   // A text that can't be read is refused before anything else, and the stored one first.
   claim if is_strict(options) {
@@ -431,7 +456,12 @@ pub fn Mask.update_json(
   }
 
   body_tree = document.read(body, options) catch error { fail Unreadable.body(error) }
-  @update(stored_tree, body_tree).json()
+  updated = @update(stored_tree, body_tree).json()
+
+  // The reader never goes above its own limit, whatever the options say.
+  max_bytes = min(options.max_bytes, json.max_size)
+  if updated.size > max_bytes { fail TooLarge { max_bytes } }
+  updated
 }
 
 // Returns the path of the document's first overlooked member, such as `friends.1.phone` for the

@@ -1,4 +1,4 @@
-import fieldmask { Clash, Mask, NamesPosition, Unreadable }
+import fieldmask { Clash, Mask, NamesPosition, TooLarge, Unreadable }
 import json
 
 // The updated document, or the kind and the path of the clash.
@@ -189,10 +189,27 @@ test "the options are for both texts" {
 
 test "a result that would be over the limit on bytes is refused" {
   (mask, stored, body) = (Mask.parse("b"), `{"a":"0123456789"}`, `{"b":"0123456789"}`)
-  expect mask.update_json(stored, body, json.Options { max_bytes: each(30, 34) }) fails _
+  max_bytes = each(30, 34)
+  expect mask.update_json(stored, body, json.Options { max_bytes }) fails TooLarge(refusal)
+    and "{refusal}" == "the updated document would be over {max_bytes} bytes (max_bytes)"
   expect mask.update_json(stored, body, json.Options { max_bytes: 35 })
     == `{"a":"0123456789","b":"0123456789"}`
   expect mask.update_json(stored, body, json.Options { max_bytes: 17 }) fails Unreadable.stored(_)
+}
+
+test "the result's size is the last thing that's refused, and whitespace doesn't count" {
+  (mask, options) = (Mask.parse("b, c.d, e.0"), json.Options { max_bytes: 30 })
+  body = `{"b":"0123456789","c":{"d":1}}`
+  expect mask.update_json(`{"a":"0123456789"}`, body, options) fails TooLarge { max_bytes: 30 }
+  expect mask.update_json(`{"a":"0123456789","c":1}`, body, options) fails Clash { .. }
+  expect mask.update_json(`{"a":"0123456789","e":[]}`, body, options) fails NamesPosition { .. }
+  expect mask.update_json(`{ "b" :              1 }`, body, options) == body
+}
+
+test "a text that's at the limit can be updated from itself" (name: Text, value: Text) {
+  // Each is written as briefly as JSON allows.
+  text = "\{{json.quote(name)}:[{json.quote(value)},\"/<é\u{7f}\u{2028}\"]}"
+  expect Mask.everything().update_json(text, text, json.Options { max_bytes: text.size }) == text
 }
 
 test "only the body's error blames the client" {
