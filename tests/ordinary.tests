@@ -55,3 +55,10 @@ test "so are those with the most steps, wherever they start to differ" {
   shape = start + List.filled(10 - shared, Level.uuid)
   expect Mask.parse(thousand_patterns(shape, each(Signs.all), 1)) succeeds
 }
+
+test "so are those that keep starting again" {
+  (whole, start) = each(("$", "-k"), ("users", "-users.k"))
+  end = ".a".repeat(9 - start.count("."))
+  patterns = List.filled_by(1000, i => if i % 10 == 0 { "{whole}" } else { "{start}{i}{end}" })
+  expect Mask.parse(patterns.join(", ")) == Mask.parse(patterns[990..].join(", "))
+}
