@@ -62,3 +62,52 @@ test "so are those that keep starting again" {
   patterns = List.filled_by(1000, i => if i % 10 == 0 { "{whole}" } else { "{start}{i}{end}" })
   expect Mask.parse(patterns.join(", ")) == Mask.parse(patterns[990..].join(", "))
 }
+
+// How a text without wildcards is drawn. One pattern in `short_every` has only `short_steps` steps,
+// and so takes in earlier ones. The first `shared_steps` of each come from one of `families`.
+data Plain {
+  short_every: Int where 2 <= it <= 100,
+  short_steps: Int where 0 <= it <= 3,
+  shared_steps: Int where 0 <= it <= 10,
+  families: Int where 1 <= it <= 500,
+  has_uuids: Bool,
+  is_mixed: Bool,
+  seed: u8,
+}
+
+fn Plain.text(self) -> Text {
+  var rng = random.new(@seed), patterns = List<Text>()
+  for at in 0..1000 {
+    is_short = at % @short_every == 0
+    family = rng.below(@families)
+    keys = List.filled_by(if is_short { @short_steps } else { 10 }, depth => {
+      id = if depth < @shared_steps { family } else { at }
+      if @has_uuids { "{id.hex(8)}-9dad-41d1-80b4-00c04fd430c8" } else { "k{id}" }
+    })
+
+    is_exception = at > 0 and if @is_mixed { rng.below(2) == 0 } else { not is_short }
+    patterns.push((if is_exception { "-" } else { "" }) + fieldmask.path_text(keys))
+  }
+
+  patterns.join(", ")
+}
+
+test "any thousand patterns of up to ten keys are read" (plain: Plain) {
+  set_time_limit(120s)
+  expect Mask.parse(plain.text()) succeeds
+}
+
+test "so are those with long keys, however many steps they share" {
+  set_time_limit(120s)
+  plain = Plain {
+    short_every: each(3, 10, 100),
+    short_steps: each(0, 1),
+    shared_steps: each(0, 1, 9),
+    families: each(1, 50, 500),
+    has_uuids: true,
+    is_mixed: each(false, true),
+    seed: 1,
+  }
+
+  expect Mask.parse(plain.text()) succeeds
+}
