@@ -35,10 +35,13 @@ None.
 15. A mask that's read from a text with groups selects just the paths that the written-out patterns
     do.
 16. A text without a parenthesis outside its quoted keys gives the same mask as it did before there
-    were groups, or is refused for the same reason at the same offset.
+    were groups, or is refused for the same reason at the same offset. The one difference is that
+    fewer texts without wildcards are too complex, for the sake of rule 19.
 17. An update removes a selected value from inside an unselected object or array only if the body
     has the same kind of value there, or nothing.
 18. A text that an update returns can be read again with the same options.
+19. The default limits take any thousand patterns of up to ten steps without wildcards, in any
+    order, with keys as long as a UUID.
 
 ## Other rules
 - A wildcard matches exactly one key.
@@ -47,6 +50,9 @@ None.
 - A text that starts with an exception, such as `-password`, is refused, since it would select
   nothing. Write `$, -password`.
 - A text that has too many patterns is refused as too complex, even if it's malformed further on.
+- Patterns without wildcards are never refused for their order if their steps, times the binary
+  digits in their count, are within `max_work`. There `$` counts as a step, and so does each whole
+  64 bytes of a key. The mask that they make still has to fit.
 - A pattern with groups is within the limits just when its written-out patterns are, repeats
   included. They're written out in the order of their choices, with the last group changing fastest.
   Parentheses cost nothing, and can nest to any depth.

@@ -145,7 +145,7 @@ Numbers stay as they were written. The result has the hidden values too, so trim
 
 ## Limits
 Wildcards multiply, so a few dozen short patterns can describe a mask that wouldn't fit in memory. `Mask.parse` takes two limits, which you can change:
-- `max_work` is 100,000 units, each about one node of a mask. That's enough for a thousand patterns of up to ten steps, in any order, with keys as long as a UUID. A wildcard beside other keys, as in `users.*.id, users.ann.age`, costs more, since what's under it counts again for each of those keys. Reading or printing the costliest mask that we know of then takes about 100 MB, however long its text is, plus a copy or two of the pattern that goes over the limit.
+- `max_work` is 100,000 units, each about one node of a mask. That's enough for any thousand patterns of up to ten steps without wildcards, in any order, with keys as long as a UUID. Patterns with wildcards usually fit too, unless the text keeps starting again with a pattern such as `$`. A wildcard beside other keys, as in `users.*.id, users.ann.age`, costs more, since what's under it counts again for each of those keys. Reading or printing the costliest mask that we know of then takes about 100 MB, however long its text is, plus a copy or two of the pattern that goes over the limit.
 - `max_depth` is 100 steps in a pattern.
 
 Both apply to the patterns that groups stand for, so a text with groups is accepted just when its written-out form is. Groups multiply too: twenty of `(a, b)` in a row are a million patterns, and are refused. Parentheses themselves cost nothing, however deeply they nest.
@@ -196,8 +196,8 @@ Reading, printing and combining masks, `can_combine`, `coverage`, trimming, upda
 ## What's only tested
 - Splitting text into patterns, and spelling them out again. That includes which texts are accepted, and refusing half of a surrogate pair in a key.
 - That a text with groups gives the same mask as its written-out patterns and is within the limits just when they are, and that a malformed one is refused at the byte where it goes wrong. This is compared with a plain version, on every short text of a few pieces and on random long ones.
-- That a text without groups is read as it was before there were any, or refused in the same words.
-- That the default limits let in a thousand patterns that don't multiply. REVIEWS.md has a text for which they don't.
+- That a text without groups is split into the same patterns as it was before there were any, or refused in the same words.
+- That the default limits let in the thousand patterns that Limits describes.
 - That a printed mask reads back, even with the least `max_work` that let it in.
 - That `max_work`, `max_depth` and `can_combine` bound a finished mask's size and depth, which is what keeps it from filling memory or the stack.
 - The time and memory that hostile masks take to read, take as requests, print, trim and check with (test/costs.stet and test/large.stet).

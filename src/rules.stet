@@ -15,13 +15,32 @@ pub fn to_node_within(rules: [Rule], max_work: Size) -> Node? {
     every route: Route { node.holds(route) == (verdict(rules, route) is :selected) }
   }
 
-  var merging = Budget.for_merging(max_work), budget = Budget.new(max_work)
+  var merging = Budget.for_merging(max_work, is_prepaid: can_prepay(rules, max_work))
+  var budget = Budget.new(max_work)
 
   // A printed mask can be far longer than the text that it came from, and too costly to merge.
   node = to_node(rules, edit merging) else return ordered_to_node(rules, edit budget)
 
   // This is what reading it back in order would cost. A single pattern just prints as itself.
   if rules.size <= 1 or budget.pay_for_node(node, 0) { node } else { none }
+}
+
+// Whether all the merges can be paid for in advance. Without wildcards nothing multiplies, so a
+// round of merging visits each step a few times at most, and is charged for it once. Paying merge
+// by merge would depend on the order, since each `$` has the exceptions after it turned inside out
+// again at every round.
+fn can_prepay(rules: [Rule], max_work: Size) -> Bool {
+  rounds = max(rules.size.bit_width(), 1)
+  var round = Budget.for_merging(max_work / rounds)
+  for rule in rules {
+    if rule.pattern.is_empty() and not round.pay_for_place(0) { return false }
+    for step in rule.pattern {
+      :key(key) = step else return false
+      if not round.pay_for_place(key.size) { return false }
+    }
+  }
+
+  true
 }
 
 // Returns the paths that the rules select, or none if the budget runs out.

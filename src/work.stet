@@ -16,12 +16,15 @@ pub type PathBytes = Int where it >= 0
 // What a step adds to the length of a path. A wildcard counts as an empty key.
 pub fn step_bytes(key: Str) -> Int { max(key.size + 1, min_step_bytes) }
 
-pub type Budget { pub readonly units: Size, pads_steps: Bool }
+pub type Budget { pub readonly units: Size, pads_steps: Bool, is_prepaid: Bool = false }
 
 pub fn Budget.new(units: Size) -> Budget { Budget { units, pads_steps: true } }
 
 // For the nodes on the way to a mask. They're never printed, so a short step needn't count as more.
-pub fn Budget.for_merging(units: Size) -> Budget { Budget { units, pads_steps: false } }
+// If the merges have been paid for in advance, each is free.
+pub fn Budget.for_merging(units: Size, is_prepaid: Bool = false) -> Budget {
+  Budget { units, pads_steps: false, is_prepaid }
+}
 
 fn Budget.step_bytes(self, key: Str) -> Int {
   if @pads_steps { step_bytes(key) } else { key.size + 1 }
@@ -61,6 +64,7 @@ pub fn Budget.pay_to_merge(edit self, left: Node, right: Node, key_bytes: Size =
   claim terminates
   decreases left.size() + right.size()
 
+  if @is_prepaid { return true }
   if not @pay_for_place(key_bytes) { return false }
   if left is :whole(false) or right is :whole(false) { return true }
   if left is :whole(_) and right is :whole(_) { return true }

@@ -166,6 +166,20 @@ fn main() {
     }
   }
 
+  // These have the most steps whose merges are paid for in advance, and far more.
+  for (count, steps, is_refused) in [(127, 100, false), (7600, 1, false), (99_000, 1, true)] {
+    for key in ["k", "k".repeat(58)] {
+      text = joined(count, n => {
+        if n % 10 == 0 { "$" } else { "-{key}{n}" + ".{key}".repeat(steps - 1) }
+      })
+
+      check(
+        "merging {count} patterns with {steps} steps like {key}, that keep starting again",
+        () => { is_too_complex(text) == is_refused },
+      )
+    }
+  }
+
   check("printing many keys beside a wide wildcard", () => {
     wide = in_order(49_000, "*.*.c") + "," + in_order(49_000, "*.r")
     x = Mask.parse("x")
