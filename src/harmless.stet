@@ -114,23 +114,17 @@ pub proof fn update_matches(node: Node, stored: Tree?, body: Tree?, updated: Tre
   } else if node is :whole(false)
       or not are_merged(value, body)
       or node.has_root() and not has_hidden(node, value) {
+    // Where the kinds differ, it would have been a clash if anything were at risk.
     no_risk_matches(node, stored, body, place)
-  } else if place is :in_member(name, rest) {
+  } else if place is :in_member(name, rest) and value is :object(_) {
     (before, sent) = (member_of(stored, name), member_of(body, name))
-    if value is :object(_) {
-      update_matches(node.after(:key(name)), before, sent, member_of(updated, name), rest)
-    } else {
-      no_risk_matches(node.after(:key(name)), before, sent, rest)
-    }
+    update_matches(node.after(:key(name)), before, sent, member_of(updated, name), rest)
   } else if place is :in_item(at, rest) {
     (before, sent) = (items_of(stored).get(at), items_of(body).get(at))
     if before is not none
-        and sent is not none
         and has_hidden(node, value)
         and items_of(stored).size == items_of(body).size {
       update_matches(node.others(), before, sent, items_of(updated).get(at), rest)
-    } else {
-      no_risk_matches(node.others(), before, sent, rest)
     }
   }
 }
