@@ -1,47 +1,36 @@
 # Notes
 
-## Open questions about the spec
-None.
-
 ## Rules that must always hold
-1. Joining, intersecting, subtracting or complementing masks selects exactly the paths that the same
-   operation on sets would. Moving a mask under a prefix moves its paths, and adds none.
+1. Joining two masks or a list of them, intersecting, subtracting or complementing selects exactly
+   the paths that the same operation on sets would. Moving a mask under a prefix moves its paths,
+   and adds none.
 2. Masks that select the same paths are equal values, so complementing twice returns the original.
 3. I'm told that an earlier request covers a new one only if it does. Otherwise I get a concrete
    path that the new one selects and the earlier one doesn't.
-4. Trimming never keeps an unselected leaf, and never makes one up.
-5. Trimming never loses a selected leaf.
-6. A mask's text means what it says, and a mask that's printed reads back as the same mask.
-   `parse`'s limits come first, so a mask that was built beyond them needs larger limits.
-7. No text from a client can crash my service, or make a mask that fills its memory, when I take
+4. Trimming never keeps an unselected leaf, loses a selected one or makes one up.
+5. A mask's text means what it says, and one with groups means what its written-out patterns do. A
+   mask that's printed reads back as the same mask. `parse`'s limits come first, so a mask that was
+   built beyond them needs larger limits.
+6. No text from a client can crash my service, or make a mask that fills its memory, when I take
    requests as README.md shows. A pair that's too costly is refused before it's combined.
+7. The default limits take any thousand patterns of up to ten steps without wildcards, in any order,
+   with keys as long as a UUID.
 8. With comments allowed, what a comment says never changes the answer, and never lets half of a
    surrogate pair through in a string.
-9. Checking a mask against a document gives none only if no member is overlooked. Otherwise its path
-   leads to a member of the document that really is. A member is overlooked if its object is an item
-   of an array, directly or through further arrays only, and at that array's path the mask treats
-   the member's name differently from a key that it doesn't name.
-10. Joining a list of masks selects exactly the paths that at least one of them does.
-11. An update never changes, moves or removes a stored value whose path isn't selected. The only
-    unselected values that it adds are objects and arrays that lead to a selected one.
-12. Trimming the updated document gives what trimming the body does, apart from the order of members.
-13. Updating a document from itself changes nothing. Updating it from its own trimmed form changes
-    nothing either, or is refused because lengths differ. A mask that trimming refuses for a position
-    is refused here too.
-14. An update is refused only for a text that can't be read, for a position that trimming either
-    document would refuse, for a clash, or for a text that would be over the limit on bytes, in that
-    order. A clash gives the first stored value that clashes, and never a path inside it, since the
-    client may not know what's hidden there.
-15. A mask that's read from a text with groups selects just the paths that the written-out patterns
-    do.
-16. A text without a parenthesis outside its quoted keys gives the same mask as it did before there
-    were groups, or is refused for the same reason at the same offset. The one difference is that
-    fewer texts without wildcards are too complex, for the sake of rule 19.
-17. An update removes a selected value from inside an unselected object or array only if the body
-    has the same kind of value there, or nothing.
-18. A text that an update returns can be read again with the same options.
-19. The default limits take any thousand patterns of up to ten steps without wildcards, in any
-    order, with keys as long as a UUID.
+9. Checking a mask against a document gives none only if no member is overlooked, in README.md's
+   sense. Otherwise its path leads to a member of the document that really is.
+10. An update never changes, moves or removes a stored value whose path isn't selected. It removes a
+    selected value from inside an unselected object or array only if the body has the same kind of
+    value there, or nothing. The only unselected values that it adds are objects and arrays that
+    lead to a selected one.
+11. Trimming the updated document gives what trimming the body does, apart from the order of members.
+12. Updating a document from itself changes nothing. Updating it from its own trimmed form changes
+    nothing either, or is refused because lengths differ.
+13. An update is refused just for a text that can't be read, for a position that trimming either
+    document would refuse, for a clash, or for a result that would be over the limit on bytes, in
+    that order. A text that it returns can be read again with the same options. A clash gives the
+    first stored value that clashes, and never a path inside it, since the client may not know
+    what's hidden there.
 
 ## Other rules
 - A wildcard matches exactly one key.
