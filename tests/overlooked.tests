@@ -47,6 +47,15 @@ test "trimming still sends a member that's overlooked" {
   expect Mask.parse("$, -friends.phone").trim_json(user) == user
 }
 
+test "a * too many isn't reported, and nor is one that's missing beside another" {
+  (mask, document) = each(
+    ("$, -friends.*.phone", `{"friends":{"name":"Bo","phone":"1"}}`),
+    ("$, -teams.*.phone", `{"teams":[{"ann":{"phone":"1"}}]}`),
+  )
+  expect Mask.parse(mask).trim_json(document) == document
+  expect overlooked(mask, document) == none
+}
+
 // A small world, whose masks name positions as well as keys, and whose members can be named like
 // positions.
 table Key | text: Str {

@@ -87,6 +87,27 @@ test "reading stops as soon as the patterns cost too much" {
   expect Mask.parse("k".repeat(191), max_work: 3) fails :too_complex(3)
 }
 
+test "what a text costs depends on its order, its wildcards and its exceptions" {
+  (text, least) = each(
+    ("a, b, c", 5),
+    ("c, b, a", 6),
+    ("*.a, *.b, *.c", 6),
+    ("*.c, *.b, *.a", 11),
+    ("$, -b, $, -a", 12),
+  )
+  for max_work in 0..least {
+    expect Mask.parse(text, max_work: max_work) fails :too_complex(_)
+  }
+
+  expect Mask.parse(text, max_work: least) succeeds
+}
+
+test "a text that keeps starting again is read for as long as its merges can be prepaid" {
+  patterns = List.filled_by(7693, i => if i % 10 == 0 { "$" } else { "-k{i}" })
+  expect Mask.parse(patterns[..7692].join(", ")).text() == "$, -k7691"
+  expect Mask.parse(patterns.join(", ")) fails :too_complex(100_000)
+}
+
 test "a thousand ordinary patterns are within the limits" {
   mask = Mask.parse(List.filled_by(1000, at => "users.user{at}.profile.name").join(","))
   expect mask.selects(["users", "user999", "profile", "name"])

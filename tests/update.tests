@@ -112,6 +112,16 @@ test "a mask that selects the items themselves keeps each in its place, and refu
     == `{"friends":[{"phone":"1"},{"name":"Bob","phone":"2"}]}`
 }
 
+test "an exception that lacks its * doesn't protect an array's items from a write" {
+  body = each(`{"friends":[{"phone":"9"}]}`, `{"friends":[]}`)
+  expect updated("$, -friends.phone", `{"friends":[{"phone":"1"}]}`, body) == body
+}
+
+test "a clash can show that something is hidden" {
+  expect updated("$, -profile.flag", `{"profile":{"flag":true}}`, `{}`) == "would_lose at profile"
+  expect updated("$, -profile.flag", `{"profile":{"name":"Ann"}}`, `{}`) == `{}`
+}
+
 test "a position is refused in either document, before any clash" {
   expect updated("a.b, c.0", `{"a":1}`, `{"a":{"b":2},"c":[]}`) fails NamesPosition {
     position: "0",
