@@ -15,7 +15,7 @@ import ./src/syntax
 import ./src/trie { Node, Route, route_of }
 import ./src/trim { Place, has_leaf, has_value, picks_item, shell_at }
 import ./src/update
-import ./src/work { Budget }
+import ./src/work
 
 // Enough for a thousand ordinary patterns. A unit of work is about one node of a mask, which
 // takes up to several hundred bytes to read or print.
@@ -251,8 +251,7 @@ pub fn Mask.can_combine(self, other: Mask, max_work: Size = default_max_work) ->
   claim terminates
   claim never panics except ["deep recursion"]
 
-  var budget = Budget.new(max_work)
-  budget.pay_to_combine(@root, other.root)
+  work.can_combine(@root, other.root, max_work)
 }
 
 pub type NamesPosition = trim.NamesPosition

@@ -45,9 +45,10 @@ test "a merge pays for every node that it adds, even those that keys inherit" (
   // Each row inherits whatever `x` has under a wildcard.
   left = x.mask().union(Mask.parse("*.a.b.c.d, *.b.c.d.e")).root
   right = y.mask().union(Mask.parse("r1.z, r2.z, r3.z, r4.z")).root
-  var budget = Budget.new(1_000_000)
+  var budget = work.MergeBudget.metered(work.Budget.new(1_000_000))
   expect budget.pay_to_merge(left, right)
-  paid = 1_000_000 - budget.units
+  :metered(rest) = budget else panic("paying doesn't change how a budget is charged")
+  paid = 1_000_000 - rest.units
   for operation in trie.Operation.all {
     merged = trie.combine(operation, left, right)
     expect node_count(merged) <= node_count(left) + node_count(right) + paid

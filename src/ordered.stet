@@ -4,19 +4,20 @@
 
 part of rules
 
-// Returns the paths that the rules select, or none if they're out of order or the budget runs out.
-fn ordered_to_node(rules: [Rule], edit budget: Budget) -> Node? {
+// Returns the paths that the rules select, or none if they're out of order or cost too much.
+fn ordered_to_node(rules: [Rule], max_work: Size) -> Node? {
   claim if result is some(node) {
     every route: Route { node.holds(route) == (verdict(rules, route) is :selected) }
   }
 
+  var budget = Budget.new(max_work)
   read_level(some(:whole(false)), rules, Place { depth: 0, path_bytes: 0 }, edit budget)
 }
 
 data Place { depth: Int, path_bytes: PathBytes } where 0 <= depth <= path_bytes
 
 fn Place.after(self, key: Str) -> Place {
-  Place { depth: @depth + 1, path_bytes: @path_bytes + step_bytes(key) }
+  Place { depth: @depth + 1, path_bytes: @path_bytes + step_bytes(key, :kept) }
 }
 
 // Undoes `rules_between`, for rules that all start with the steps that lead to `place`.
@@ -59,10 +60,10 @@ fn read_children(base: Node, rules: [Rule], place: Place, edit budget: Budget) -
   decreases (budget.units, 0)
 
   if rules.is_empty() {
-    return if budget.pay_for_node(base, place.path_bytes) { base } else { none }
+    return if budget.pay_for_subtree(base, place.path_bytes) { base } else { none }
   }
 
-  if not budget.pay_for_place(place.path_bytes) { return none }
+  if not budget.pay_for_node(place.path_bytes) { return none }
 
   depth = place.depth
   var done = run_end(rules, 0, depth, :wildcard)

@@ -4,62 +4,49 @@
 part ordered
 
 import ./trie { Entry, Node, Operation, Route, Step }
-import ./work { Budget, PathBytes, step_bytes }
+import ./work { Budget, MergeBudget, PathBytes, step_bytes }
 
 pub data Rule { is_exception: Bool, pattern: List<Step> }
 
 // Returns the paths that the rules select, or none if that takes too much work. What's returned can
-// be printed and read back within the same limit.
+// be printed and read back within the same limit. work.stet says what's charged, and why.
 pub fn to_node_within(rules: [Rule], max_work: Size) -> Node? {
   claim if result is some(node) {
     every route: Route { node.holds(route) == (verdict(rules, route) is :selected) }
   }
 
-  var merging = Budget.for_merging(max_work, is_prepaid: can_prepay(rules, max_work))
-  var budget = Budget.new(max_work)
-
-  // A printed mask can be far longer than the text that it came from, and too costly to merge.
-  node = to_node(rules, edit merging) else return ordered_to_node(rules, edit budget)
-
-  // This is what reading it back in order would cost. A single pattern just prints as itself.
-  if rules.size <= 1 or budget.pay_for_node(node, 0) { node } else { none }
-}
-
-// Whether all the merges can be paid for in advance. Without wildcards nothing multiplies, so a
-// round of merging visits each step a few times at most, and is charged for it once. Paying merge
-// by merge would depend on the order, since each `$` has the exceptions after it turned inside out
-// again at every round.
-fn can_prepay(rules: [Rule], max_work: Size) -> Bool {
-  rounds = max(rules.size.bit_width(), 1)
-  var round = Budget.for_merging(max_work / rounds)
-  for rule in rules {
-    if rule.pattern.is_empty() and not round.pay_for_place(0) { return false }
-    for step in rule.pattern {
-      :key(key) = step else return false
-      if not round.pay_for_place(key.size) { return false }
-    }
+  if rules.is_empty() { return :whole(false) }
+  if rules is [rule] { return rule.effect().added }
+  match merged_to_node(rules, max_work) {
+    some(node) => if work.can_keep(node, max_work) { node } else { none }
+    none => ordered_to_node(rules, max_work)
   }
-
-  true
 }
 
-// Returns the paths that the rules select, or none if the budget runs out.
-fn to_node(rules: [Rule], edit budget: Budget) -> Node? {
+// Returns the paths that the rules select, or none if merging them takes too much work.
+fn merged_to_node(rules: [Rule], max_work: Size) -> Node? {
   claim if result is some(node) {
     every route: Route { node.holds(route) == (verdict(rules, route) is :selected) }
   }
 
-  // Each step becomes a node, which a merge may pass on without paying for it.
-  if rules.size > 1 and rules.sum(rule => i128(rule.pattern.size)) > budget.units { return none }
-
+  var budget = try MergeBudget.for_rules(rules, max_work)
   (try effect_of(rules, edit budget)).added
 }
 
 // What some rules do to the paths that earlier ones chose: take these away, and then add those.
 type Effect { removed: Node, added: Node }
 
+fn Rule.effect(self) -> Effect {
+  matched = Node.whole(true).under(@pattern)
+  if @is_exception {
+    Effect { removed: matched, added: :whole(false) }
+  } else {
+    Effect { removed: :whole(false), added: matched }
+  }
+}
+
 // Works by halves, since adding rules one at a time would copy a wide node once for each.
-fn effect_of(rules: [Rule], edit budget: Budget) -> Effect? {
+fn effect_of(rules: [Rule], edit budget: MergeBudget) -> Effect? {
   claim if result is some(effect) {
     every route: Route { effect.verdict(route) == verdict(rules, route) }
   }
@@ -71,11 +58,7 @@ fn effect_of(rules: [Rule], edit budget: Budget) -> Effect? {
     return Effect { removed: :whole(false), added: :whole(false) }
   }
 
-  if rules is [rule] {
-    matched = Node.whole(true).under(rule.pattern)
-    if rule.is_exception { return Effect { removed: matched, added: :whole(false) } }
-    return Effect { removed: :whole(false), added: matched }
-  }
+  if rules is [rule] { return rule.effect() }
 
   middle = rules.size / 2
   prove every route: Route {
@@ -87,20 +70,15 @@ fn effect_of(rules: [Rule], edit budget: Budget) -> Effect? {
   // allow(deep-input): Each call has half as many rules.
   earlier = try effect_of(rules[..middle], edit budget)
   later = try effect_of(rules[middle..], edit budget)
-  kept = try combine(:difference, earlier.added, later.removed, edit budget)
+  kept = try merge(:difference, earlier.added, later.removed, edit budget)
   Effect {
-    removed: try combine(:union, earlier.removed, later.removed, edit budget),
-    added: try combine(:union, kept, later.added, edit budget),
+    removed: try merge(:union, earlier.removed, later.removed, edit budget),
+    added: try merge(:union, kept, later.added, edit budget),
   }
 }
 
-fn combine(operation: Operation, left: Node, right: Node, edit budget: Budget) -> Node? {
-  // Most lists have few exceptions, and this step is free where there are none.
-  if right is :whole(false) or budget.pay_to_merge(left, right) {
-    trie.combine(operation, left, right)
-  } else {
-    none
-  }
+fn merge(operation: Operation, left: Node, right: Node, edit budget: MergeBudget) -> Node? {
+  if budget.pay_to_merge(left, right) { trie.combine(operation, left, right) } else { none }
 }
 
 // Returns rules that select what `node` does. There's at most one for each of its nodes.

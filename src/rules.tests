@@ -1,9 +1,8 @@
 import /tests/model { Pattern, all_paths, matches, steps }
 
 test "the last rule that matches a path decides" (written: List<(Bool, Pattern)>) {
-  var budget = Budget.new(1_000_000)
   rules = written.map(((is_exception, pattern)) => Rule { is_exception, pattern: steps(pattern) })
-  node = try to_node(rules, edit budget)
+  node = try merged_to_node(rules, 1_000_000)
   for path in all_paths() {
     var is_selected = false
     for (is_exception, pattern) in written {
@@ -14,17 +13,23 @@ test "the last rule that matches a path decides" (written: List<(Bool, Pattern)>
   }
 }
 
-test "rules that cost more than the budget give no node" {
-  rules = ["a", "b"].map(key => Rule { is_exception: false, pattern: [:key(key)] })
-  var enough = Budget.new(4), too_little = Budget.new(3)
-  expect to_node(rules, edit enough) is not none
-  expect to_node(rules, edit too_little) is none
+test "rules that cost more than the limit to merge give no node" {
+  // Merging is prepaid without the wildcard, and metered with it.
+  (start, least): (List<Step>, Size) = each(([], 4), ([:wildcard], 5))
+  rules = ["a", "b"].map(key => Rule { is_exception: false, pattern: start + [:key(key)] })
+  expect merged_to_node(rules, least) is not none
+  expect merged_to_node(rules, least - 1) is none
+}
+
+test "metered merges give the same node as prepaid ones" (written: List<(Bool, Pattern)>) {
+  rules = written.map(((is_exception, pattern)) => Rule { is_exception, pattern: steps(pattern) })
+  var prepaid = MergeBudget.prepaid, metered = MergeBudget.metered(Budget.new(1_000_000))
+  expect effect_of(rules, edit metered) == effect_of(rules, edit prepaid)
 }
 
 test "rules are read in order, or else not at all" (written: List<(Bool, Pattern)>) {
-  var budget = Budget.new(1_000_000)
   rules = written.map(((is_exception, pattern)) => Rule { is_exception, pattern: steps(pattern) })
-  node = try to_node(rules, edit budget)
-  expect ordered_to_node(of_node(node), edit budget) == node
-  if ordered_to_node(rules, edit budget) is some(ordered) { expect ordered == node }
+  node = try merged_to_node(rules, 1_000_000)
+  expect ordered_to_node(of_node(node), 1_000_000) == node
+  if ordered_to_node(rules, 1_000_000) is some(ordered) { expect ordered == node }
 }
