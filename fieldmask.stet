@@ -125,7 +125,7 @@ pub Mask is Shown {
 }
 
 // Writes a path as a pattern that matches it, such as `links."example.com".title`.
-pub fn path_text(path: [Text]) -> Text { syntax.pattern_text(path.map(key => Step.key(key))) }
+pub fn path_text(path: [Text]) -> Text { syntax.path_text(path) }
 
 // Whether this very path is in the set. A mask that selects `profile.name` doesn't select
 // `profile`.

@@ -144,6 +144,8 @@ pub fn pattern_text(pattern: [Step]) -> Text {
   if pattern.is_empty() { "$" } else { pattern.map(step_text).join(".") }
 }
 
+pub fn path_text(path: [Text]) -> Text { pattern_text(path.map(key => Step.key(key))) }
+
 fn step_text(step: Step) -> Text {
   :key(key) = step else return "*"
   is_bare = not key.is_empty() and key[0] != '-' and key.bytes.all(byte => bare_key_bytes.has(byte))

@@ -9,7 +9,7 @@ part harmless, updated
 import json { Tree }
 
 import ./syntax
-import ./trie { Node, Route, Step, route_of }
+import ./trie { Node, Route, route_of }
 import ./trim {
   NamesPosition, Place, dropped_leaves_nothing, has_selected, is_kept, item_trims_to, items_of,
   items_trim_to, kept_items, member_of, picks_item, shell, trim, trimmed_at, trimmed_places,
@@ -35,7 +35,7 @@ pub data Clash { kind: ClashKind, path: List<Text> }
 
 Clash is Shown {
   fn text(self) -> Text {
-    place = syntax.pattern_text(@path.map(key => Step.key(key)))
+    place = syntax.path_text(@path)
     match @kind {
       :would_lose => "the update would lose something unselected inside {place}"
       :in_the_way => "another kind of value is in the way at {place}"
@@ -73,15 +73,15 @@ pub fn update(node: Node, stored: Tree, body: Tree) -> Tree fails NamesPosition 
   _ = trim(node, stored)
   _ = trim(node, body)
 
-  update_value(node, stored, body, [])
+  update_value(node, stored, body, :not_searched)
     else panic("a value is only removed if the body has none there")
 }
 
-// Returns none if the value is removed. `trail` is what `find_hidden` gives for `stored`, or empty
-// if that isn't known yet. Without it, nested arrays would be searched again at every level.
-fn update_value(node: Node, stored: Tree, body: read Tree?, trail: [Int]) -> Tree?
+// Returns none if the value is removed. Here and below, `body` is none if the body has no value to
+// update this one from.
+fn update_value(node: Node, stored: Tree, body: read Tree?, search: Search) -> Tree?
     fails NamesPosition | Clash {
-  proved require is_trail(node, stored, trail)
+  proved require search.is_right(node, stored)
   claim if succeeds { is_update(node, stored, body, result) }
   claim if fails NamesPosition(refusal) {
     picks_item(node, stored, refusal.position) or picks(node, body, refusal.position)
@@ -99,15 +99,15 @@ fn update_value(node: Node, stored: Tree, body: read Tree?, trail: [Int]) -> Tre
   // allow(deep-input): It goes no deeper than the stored document, which its reader has limited.
   if body is some(sent) {
     if stored is :object(_) and sent is :object(_) {
-      return update_object(node, stored, sent, trail)
+      return update_object(node, stored, body, search)
     }
 
-    if stored is :list(_) and sent is :list(_) { return update_array(node, stored, body, trail) }
+    if stored is :list(_) and sent is :list(_) { return update_array(node, stored, body, search) }
   }
 
   kept = if body is some(sent) { trim(node, sent) } else { none }
   if node.has_root() {
-    if not find_hidden(node, stored).is_empty() { fail Clash { kind: :would_lose, path: [] } }
+    if find_hidden(node, stored) is not none { fail Clash { kind: :would_lose, path: [] } }
     return kept
   }
 
@@ -118,22 +118,23 @@ fn update_value(node: Node, stored: Tree, body: read Tree?, trail: [Int]) -> Tre
 
   // The value stays, and what's selected inside it goes.
   match stored {
-    :object(_) => update_object(node, stored, json.from_members([]), trail)
-    :list(_) => update_array(node, stored, none, trail)
+    :object(_) => update_object(node, stored, none, search)
+    :list(_) => update_array(node, stored, none, search)
     else => stored
   }
 }
 
-fn update_object(node: Node, stored: Tree, body: Tree, trail: [Int]) -> Tree
+fn update_object(node: Node, stored: Tree, body: read Tree?, search: Search) -> Tree
     fails NamesPosition | Clash {
-  proved require stored is :object(_) and body is :object(_) and is_trail(node, stored, trail)
+  proved require stored is :object(_) and body is none | some(:object(_))
+  proved require search.is_right(node, stored)
   claim if succeeds {
     result is :object(_) and are_members_updated(node, stored, body, result)
   }
 
   claim if succeeds { are_in_order(node, stored, body, result) }
   claim if fails NamesPosition(refusal) {
-    picks_item(node, stored, refusal.position) or picks_item(node, body, refusal.position)
+    picks_item(node, stored, refusal.position) or picks(node, body, refusal.position)
   }
 
   claim if fails Clash(clash) {
@@ -146,7 +147,7 @@ fn update_object(node: Node, stored: Tree, body: Tree, trail: [Int]) -> Tree
   var updated = json.from_members([])
   for at, name in names(stored) {
     invariant updated is :object(_)
-    invariant names_of(updated) == staying(node, names(stored)[..at], names(body))
+    invariant names_of(updated) == staying(node, names(stored)[..at], names_of(body))
     invariant every key: Text {
       if names(stored)[..at].has(key) {
         is_update(
@@ -163,8 +164,8 @@ fn update_object(node: Node, stored: Tree, body: Tree, trail: [Int]) -> Tree
     value = update_value(
       node.child(name),
       values(stored)[at],
-      body.get(name),
-      follow(trail, at),
+      member(body, name),
+      search.inside(at),
     ) catch Clash(clash) {
       fail clash.under(name)
     }
@@ -172,12 +173,13 @@ fn update_object(node: Node, stored: Tree, body: Tree, trail: [Int]) -> Tree
     if take value is some(kept) { _ = updated.put(name, kept) }
   }
 
-  for at, name in names(body) {
+  sent = body else return updated
+  for at, name in names(sent) {
     invariant updated is :object(_)
     invariant names_of(updated)
-      == staying(node, names(stored), names(body)) + added(node, stored, names(body)[..at], body)
+      == staying(node, names(stored), names(sent)) + added(node, stored, names(sent)[..at], body)
     invariant every key: Text {
-      if member_of(stored, key) is not none or names(body)[..at].has(key) {
+      if member_of(stored, key) is not none or names(sent)[..at].has(key) {
         is_update(
           node.after(:key(key)),
           member_of(stored, key),
@@ -190,16 +192,16 @@ fn update_object(node: Node, stored: Tree, body: Tree, trail: [Int]) -> Tree
     }
 
     if stored.get(name) is not none { continue }
-    if trim(node.child(name), values(body)[at]) is some(kept) { _ = updated.put(name, kept) }
+    if trim(node.child(name), values(sent)[at]) is some(kept) { _ = updated.put(name, kept) }
   }
 
   updated
 }
 
-fn update_array(node: Node, stored: Tree, body: read Tree?, known: [Int]) -> Tree
+fn update_array(node: Node, stored: Tree, body: read Tree?, search: Search) -> Tree
     fails NamesPosition | Clash {
   proved require stored is :list(_) and body is none | some(:list(_))
-  proved require is_trail(node, stored, known)
+  proved require search.is_right(node, stored)
   claim if succeeds {
     result is :list(items) and are_items_updated(node, stored, body, items)
   }
@@ -215,30 +217,22 @@ fn update_array(node: Node, stored: Tree, body: read Tree?, known: [Int]) -> Tre
   claim terminates
   decreases (stored.weight(), 0)
 
-  sent: [Tree] = if body is some(array) { values(array) } else { [] }
-  trail = if known.is_empty() { find_hidden(node, stored) } else { copy known }
-  if trail.is_empty() { return :list(trim_items(node, sent)) }
+  // With nothing hidden inside it, the array is replaced.
+  trail = search.finish(node, stored) else return :list(trimmed_items(node, body))
 
-  // If trimming keeps no item of either, nothing changes, so their lengths don't matter.
-  is_paired = values(stored).size == sent.size
-  if not is_paired
-      and body is not none
-      and not (trim_items(node, sent).is_empty() and trim_items(node, values(stored)).is_empty()) {
-    fail Clash { kind: :lengths_differ, path: [] }
-  }
-
+  partners = partners_of(node, stored, body)
   var updated = List<Tree>()
   for at, item in values(stored) {
-    invariant if is_paired or not node.others().has_root() {
+    invariant if not partners.is_empty() or not node.others().has_root() {
       updated.size == at and every i in 0..at {
-        is_update(node.others(), values(stored)[i], partner(stored, sent, i), updated.get(i))
+        is_update(node.others(), values(stored)[i], partners.get(i), updated.get(i))
       }
     } else {
       every i in 0..at { not has_hidden(node.others(), values(stored)[i]) }
     }
 
-    paired: read Tree? = if is_paired { sent.get(at) } else { none }
-    value = update_value(node.others(), item, paired, follow(trail, at)) catch Clash(clash) {
+    inside = Search.found(trail).inside(at)
+    value = update_value(node.others(), item, partners.get(at), inside) catch Clash(clash) {
       fail clash.under("{at}")
     }
 
@@ -250,51 +244,83 @@ fn update_array(node: Node, stored: Tree, body: read Tree?, known: [Int]) -> Tre
   :list(updated)
 }
 
-fn trim_items(node: Node, items: [Tree]) -> List<Tree> fails NamesPosition {
-  claim if succeeds { items_trim_to(node, items, result) }
-  claim if fails refusal {
-    any item in items { picks_item(node.others(), item, refusal.position) }
-  }
+// Returns the body's items, to pair with the stored ones by position, or an empty list if each of
+// those is updated from nothing.
+fn partners_of(node: Node, stored: Tree, body: read Tree?) -> [Tree] fails NamesPosition | Clash {
+  from body
+  proved require stored is :list(_) and body is none | some(:list(_))
 
-  var kept = List<Tree>()
-  for at, item in items {
-    invariant items_trim_to(node, items[..at], kept)
+  sent = body else return []
+  if values(sent).size == values(stored).size { return values(sent) }
 
-    if trim(node.others(), item) is some(value) { kept.push(value) }
-  }
-
-  kept
+  // If trimming keeps no item of either, nothing changes, so their lengths don't matter.
+  if trimmed_items(node, sent).is_empty() and trimmed_items(node, stored).is_empty() { return [] }
+  fail Clash { kind: :lengths_differ, path: [] }
 }
 
-// Returns the index at each level on the way to the first hidden value inside `tree`, or an empty
-// list if there's none.
-fn find_hidden(node: Node, tree: Tree) -> List<Int> {
-  claim result.is_empty() == not has_hidden(node, tree)
-  claim is_trail(node, tree, result)
+// The items that trimming keeps of an array.
+fn trimmed_items(node: Node, array: read Tree?) -> List<Tree> fails NamesPosition {
+  claim if succeeds { items_trim_to(node, items_of(array), result) }
+  claim if fails refusal { picks(node, array, refusal.position) }
+
+  if array is some(value) and take trim(node, value) is some(:list(items)) { items } else { [] }
+}
+
+// What's known of where a stored value has something hidden. It's passed down, since nested arrays
+// would otherwise be searched again at every level. `found` has the trail from `find_hidden`.
+type Search = not_searched | found([Int])
+
+// Returns what `find_hidden` would, and only searches if that hasn't been done.
+fn Search.finish(self, node: Node, tree: Tree) -> List<Int>? {
+  match self {
+    :not_searched => find_hidden(node, tree)
+    :found(trail) => copy trail
+  }
+}
+
+// What's known of the member or item at `at`. A search stops at the first hidden value, and doesn't
+// look inside that.
+fn Search.inside(self, at: Int) -> Search {
+  if self is :found(trail) and trail.size > 1 and trail[0] == at {
+    :found(trail[1..])
+  } else {
+    :not_searched
+  }
+}
+
+// Returns the trail to the first hidden value inside `tree`, which is its index at each level, or
+// none if nothing there is hidden.
+fn find_hidden(node: Node, tree: Tree) -> List<Int>? {
+  claim if result is some(trail) {
+    not trail.is_empty() and is_trail(node, tree, trail)
+  } else {
+    not has_hidden(node, tree)
+  }
+
   claim terminates
   decreases tree.weight()
 
   if node is :whole(true) {
     proof everything_hides_nothing(node, tree)
 
-    return []
+    return none
   }
 
   for at, value in values(tree) {
     child = if tree is :object(fields) { node.child(fields.names[at]) } else { node.others() }
-    if not child.has_root() { return [at] }
+    if not child.has_root() { return some([at]) }
 
     // allow(deep-input): It goes no deeper than the longest pattern in the node.
-    rest = find_hidden(child, value)
-    if not rest.is_empty() { return [at] + rest }
+    if find_hidden(child, value) is some(rest) { return [at] + rest }
   }
 
-  []
+  none
 }
 
-// The rest of a trail, if it goes through the member or item at `at`.
-fn follow(trail: [Int], at: Int) -> [Int] {
-  if trail.first() == at { trail[1..] } else { [] }
+fn member(object: read Tree?, name: Str) -> read Tree? {
+  from object
+
+  (try object).get(name)
 }
 
 fn names(tree: Tree) -> [Text] {

@@ -146,6 +146,10 @@ proof fn everything_hides_nothing(node: Node, tree: Tree) {
   }
 }
 
+spec fn Search.is_right(self, node: Node, tree: Tree) -> Bool {
+  if self is :found(trail) { not trail.is_empty() and is_trail(node, tree, trail) } else { true }
+}
+
 // Whether each value that `trail` goes through has something hidden inside it.
 spec fn is_trail(node: Node, tree: Tree, trail: [Int]) -> Bool {
   at = trail.first() else return true
