@@ -165,7 +165,7 @@ Masks:
 - `of`, `everything`, `nothing`, `union`, `union_all`, `intersection`, `difference`, `complement` and `under` select exactly the paths that they should.
 - `coverage` says `:covered` only if no path is missed, and otherwise gives a path that really is.
 - `parse_request` gives the intersection of the policy and what `parse` reads, and refuses just when `parse` does or `can_combine` doesn't allow the pair. Neither it nor the demo intersects a pair that `can_combine` hasn't allowed.
-- Masks that select the same paths are equal. Complementing twice returns the original, and the axioms of a Boolean algebra hold with `==` (src/laws.stet).
+- Masks that select the same paths are equal. Complementing twice returns the original, and the axioms of a Boolean algebra hold with `==` (src/mask_proofs.stet).
 
 Trimming and checking:
 - `trim` keeps no unselected leaf, not even an empty object or array. It loses nothing that's selected, and makes nothing up. Each member or item that it keeps appears once, in its order, with only its own contents.

@@ -1,10 +1,13 @@
 // Selections of paths in nested data, with wildcards and exceptions.
 //
 // A path is a list of keys, and a Mask is a set of paths.
+//
+// In src/, a file whose name ends in _spec or _proofs has no code that runs. The first kind defines
+// the words that claims use, and the second has lemmas.
 
 pub module
 
-part src/laws
+part src/mask_proofs
 
 import json { Tree }
 
@@ -12,8 +15,9 @@ import ./src/document { is_readable, is_strict, is_text_of, is_written }
 import ./src/overlooked { is_no_later, is_overlooked }
 import ./src/rules
 import ./src/syntax
+import ./src/tree_spec { Place, has_leaf, has_value, shell_at }
 import ./src/trie { Node, Route, route_of }
-import ./src/trim { Place, has_leaf, has_value, picks_item, shell_at }
+import ./src/trim { picks_item }
 import ./src/update
 import ./src/work
 

@@ -11,20 +11,21 @@ fn ordered_to_node(rules: [Rule], max_work: Size) -> Node? {
   }
 
   var budget = Budget.new(max_work)
-  read_level(some(:whole(false)), rules, Place { depth: 0, path_bytes: 0 }, edit budget)
+  read_level(some(:whole(false)), rules, Level { depth: 0, path_bytes: 0 }, edit budget)
 }
 
-data Place { depth: Int, path_bytes: PathBytes } where 0 <= depth <= path_bytes
+// How far along their patterns some rules have been read.
+data Level { depth: Int, path_bytes: PathBytes } where 0 <= depth <= path_bytes
 
-fn Place.after(self, key: Str) -> Place {
-  Place { depth: @depth + 1, path_bytes: @path_bytes + step_bytes(key, :kept) }
+fn Level.after(self, key: Str) -> Level {
+  Level { depth: @depth + 1, path_bytes: @path_bytes + step_bytes(key, :kept) }
 }
 
-// Undoes `rules_between`, for rules that all start with the steps that lead to `place`.
-fn read_level(start: Node?, rules: [Rule], place: Place, edit budget: Budget) -> Node? {
+// Undoes `rules_between`, for rules that all start with the steps that lead to `level`.
+fn read_level(start: Node?, rules: [Rule], level: Level, edit budget: Budget) -> Node? {
   claim if result is some(node) {
     every route: Route {
-      verdict_below(rules, place.depth, route).leads(start, node, route)
+      verdict_below(rules, level.depth, route).leads(start, node, route)
     }
   }
 
@@ -32,26 +33,26 @@ fn read_level(start: Node?, rules: [Rule], place: Place, edit budget: Budget) ->
   claim terminates
   decreases (budget.units, 1)
 
-  if rules.first() is some(first) and first.pattern.size == place.depth {
+  if rules.first() is some(first) and first.pattern.size == level.depth {
     prove every route: Route {
-      verdict_below(rules, place.depth, route)
-        == verdict_below(rules[..1], place.depth, route)
-          .then(verdict_below(rules[1..], place.depth, route))
+      verdict_below(rules, level.depth, route)
+        == verdict_below(rules[..1], level.depth, route)
+          .then(verdict_below(rules[1..], level.depth, route))
     } by {
-      later_rules_win_below(rules, 1, place.depth, route)
+      later_rules_win_below(rules, 1, level.depth, route)
     }
 
     // allow(deep-input): It goes no deeper than the longest pattern.
-    return read_children(:whole(not first.is_exception), rules[1..], place, edit budget)
+    return read_children(:whole(not first.is_exception), rules[1..], level, edit budget)
   }
 
-  read_children(try start, rules, place, edit budget)
+  read_children(try start, rules, level, edit budget)
 }
 
-fn read_children(base: Node, rules: [Rule], place: Place, edit budget: Budget) -> Node? {
+fn read_children(base: Node, rules: [Rule], level: Level, edit budget: Budget) -> Node? {
   claim if result is some(node) {
     every route: Route {
-      verdict_below(rules, place.depth, route).leads(base, node, route)
+      verdict_below(rules, level.depth, route).leads(base, node, route)
     }
   }
 
@@ -60,15 +61,15 @@ fn read_children(base: Node, rules: [Rule], place: Place, edit budget: Budget) -
   decreases (budget.units, 0)
 
   if rules.is_empty() {
-    return if budget.pay_for_subtree(base, place.path_bytes) { base } else { none }
+    return if budget.pay_for_subtree(base, level.path_bytes) { base } else { none }
   }
 
-  if not budget.pay_for_node(place.path_bytes) { return none }
+  if not budget.pay_for_node(level.path_bytes) { return none }
 
-  depth = place.depth
+  depth = level.depth
   var done = run_end(rules, 0, depth, :wildcard)
   for_others = rules[..done]
-  others = try read_level(base.others(), for_others, place.after(""), edit budget)
+  others = try read_level(base.others(), for_others, level.after(""), edit budget)
   keys = keys_at(base, rules, depth)
   var named = List<Entry>()
   for at, key in keys {
@@ -92,7 +93,7 @@ fn read_children(base: Node, rules: [Rule], place: Place, edit budget: Budget) -
 
     end = run_end(rules, done, depth, :key(key))
     inherited = after_wildcard(base, not for_others.is_empty(), others, key)
-    node = try read_level(inherited, rules[done..end], place.after(key), edit budget)
+    node = try read_level(inherited, rules[done..end], level.after(key), edit budget)
     named.push(Entry { key, node })
     done = end
   }

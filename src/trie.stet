@@ -1,7 +1,7 @@
 // A set of paths, stored as a trie in which each node has one more child, for all the keys that it
 // doesn't name. The claims on Branch leave just one way to store each set, so `==` compares sets.
 
-part canonical
+part trie_proofs
 
 // One level of a pattern, which matches either one key or any key.
 pub type Step = key(Text) | wildcard

@@ -5,10 +5,14 @@
 
 must only panic explicitly
 
-part exact, places
+part trim_spec, trim_proofs
 
 import json { Tree }
 
+import ./tree_spec {
+  Place, Shell, has_leaf, has_value, is_alike, is_leaf, items_of, member_of, name_at, parts, shell,
+  shell_at,
+}
 import ./trie { Node, Route, is_position }
 
 // The mask treats one position differently from the rest, at a place where the document has an
@@ -126,65 +130,4 @@ fn trim_array(node: Node, items: [Tree]) -> Tree? fails NamesPosition {
 
   proof array_trims_to(node, items, kept)
   if kept.is_empty() and not node.has_root() { none } else { some(Tree.list(kept)) }
-}
-
-// The rest is only for proofs.
-
-spec fn is_trimmed(node: Node, tree: Tree, trimmed: Tree?) -> Bool {
-  every route: Route {
-    (not has_leaf(trimmed, route) or node.holds(route)) and every value: Tree {
-      if has_value(tree, route, value) {
-        has_value(trimmed, route, value) or not node.holds(route)
-      } else {
-        not has_value(trimmed, route, value)
-      }
-    }
-  }
-}
-
-// Whether `route` leads to a leaf. Trimming renumbers an array's items, so here any position leads
-// to any item.
-pub spec fn has_leaf(document: Tree?, route: Route) -> Bool {
-  tree = document else return false
-  :through(step, rest) = route else return is_leaf(tree)
-  :key(key) = step else return false
-  :list(items) = tree else return has_leaf(tree.member_named(key), rest)
-  is_position(key) and any item in items { has_leaf(some(item), rest) }
-}
-
-// Whether `route` leads to `value`, apart from what's inside it if it's an object or an array.
-pub spec fn has_value(document: Tree?, route: Route, value: Tree) -> Bool {
-  tree = document else return false
-  :through(step, rest) = route else return is_alike(tree, value)
-  :key(key) = step else return false
-  :list(items) = tree else return has_value(tree.member_named(key), rest, value)
-  is_position(key) and any item in items { has_value(some(item), rest, value) }
-}
-
-spec fn is_leaf(tree: Tree) -> Bool {
-  match tree {
-    :object(fields) => fields.names.is_empty()
-    :list(items) => items.is_empty()
-    else => true
-  }
-}
-
-spec fn is_alike(a: Tree, b: Tree) -> Bool {
-  (a, b) is (:object(_), :object(_)) | (:list(_), :list(_)) or a == b
-}
-
-// Whether the document has an array at a place where `position` is treated differently from the
-// other keys.
-pub spec fn picks_item(node: Node, tree: Tree, position: Text) -> Bool {
-  decreases node.size()
-
-  if node is :whole(_) { return false }
-  match tree {
-    :object(fields) => any at, name in fields.names {
-      picks_item(node.after(:key(name)), fields.values[at], position)
-    }
-    :list(items) => is_position(position) and node.after(:key(position)) != node.others()
-      or any item in items { picks_item(node.others(), item, position) }
-    else => false
-  }
 }

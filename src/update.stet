@@ -4,16 +4,16 @@
 
 must only panic explicitly
 
-part harmless, updated
+part update_proofs, update_spec
 
 import json { Tree }
 
 import ./syntax
+import ./tree_spec { Place, items_of, member_of, names_of, shell }
 import ./trie { Node, Route, route_of }
 import ./trim {
-  NamesPosition, Place, dropped_leaves_nothing, has_selected, is_kept, item_trims_to, items_of,
-  items_trim_to, kept_items, member_of, picks_item, shell, trim, trimmed_at, trimmed_places,
-  trims_to, whole_trims_to,
+  NamesPosition, dropped_leaves_nothing, has_selected, is_kept, item_trims_to, items_trim_to,
+  kept_items, picks, picks_item, trim, trimmed_at, trimmed_places, trims_to, whole_trims_to,
 }
 
 pub type ClashKind =

@@ -3,25 +3,6 @@
 
 part of update
 
-// If the place is hidden, a value that was stored there still is. Otherwise it's empty, or has an
-// object or an array that leads to something selected.
-pub spec fn is_spared(node: Node, stored: Tree?, updated: Tree?, place: Place) -> Bool {
-  match place {
-    :here => node.has_root()
-      or if stored is none {
-        updated is none or is_kept(node, updated)
-      } else {
-        shell(updated) == shell(stored)
-      }
-    :in_member(name, rest) => {
-      is_spared(node.after(:key(name)), member_of(stored, name), member_of(updated, name), rest)
-    }
-    :in_item(at, rest) => {
-      is_spared(node.others(), items_of(stored).get(at), items_of(updated).get(at), rest)
-    }
-  }
-}
-
 pub proof fn update_spares(node: Node, stored: Tree?, body: Tree?, updated: Tree?, place: Place) {
   require is_update(node, stored, body, updated)
   claim is_spared(node, stored, updated, place)
@@ -80,27 +61,6 @@ proof fn replacing_spares(node: Node, stored: Tree?, body: Tree?, updated: Tree?
       items_of(updated).get(at),
       rest,
     )
-  }
-}
-
-// If the value that's stored at the place is hidden and has something selected inside it, the body
-// has the same kind of value there, or nothing. If both have an array, and the stored one has both
-// hidden and selected values inside it, they're equally long.
-pub spec fn is_matched(node: Node, stored: Tree?, body: Tree?, place: Place) -> Bool {
-  match place {
-    :here => if stored is some(:list(items)) and body is some(:list(sent)) {
-      items.size == sent.size
-        or not has_hidden(node, :list(items))
-        or every item in items { not has_selected(node.others(), item) }
-    } else {
-      node.has_root() or not is_kept(node, stored) or body is none or shell(body) == shell(stored)
-    }
-    :in_member(name, rest) => {
-      is_matched(node.after(:key(name)), member_of(stored, name), member_of(body, name), rest)
-    }
-    :in_item(at, rest) => {
-      is_matched(node.others(), items_of(stored).get(at), items_of(body).get(at), rest)
-    }
   }
 }
 
@@ -300,6 +260,12 @@ pub proof fn update_picks_no_more(
   }
 }
 
-spec fn picks(node: Node, tree: Tree?, position: Text) -> Bool {
-  tree is some(value) and picks_item(node, value, position)
+proof fn everything_hides_nothing(node: Node, tree: Tree) {
+  require node is :whole(true)
+  decreases tree.weight()
+  claim not has_hidden(node, tree)
+
+  prove every value in values(tree) { not has_hidden(node, value) } by {
+    everything_hides_nothing(node, value)
+  }
 }

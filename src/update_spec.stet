@@ -1,4 +1,5 @@
-// Says just what an update gives, member by member and item by item.
+// Says just what an update gives, member by member and item by item, and when it clashes. The last
+// two functions say what harm it never does, without looking at those rules.
 
 part of update
 
@@ -41,10 +42,6 @@ spec fn are_members_updated(node: Node, stored: Tree, body: Tree?, updated: Tree
 spec fn are_in_order(node: Node, stored: Tree, body: Tree?, updated: Tree?) -> Bool {
   names_of(updated)
     == staying(node, names_of(stored), names_of(body)) + added(node, stored, names_of(body), body)
-}
-
-spec fn names_of(tree: Tree?) -> [Text] {
-  if tree is some(:object(fields)) { fields.names } else { [] }
 }
 
 // The stored names that aren't removed.
@@ -136,16 +133,6 @@ spec fn has_hidden(node: Node, tree: Tree) -> Bool {
   }
 }
 
-proof fn everything_hides_nothing(node: Node, tree: Tree) {
-  require node is :whole(true)
-  decreases tree.weight()
-  claim not has_hidden(node, tree)
-
-  prove every value in values(tree) { not has_hidden(node, value) } by {
-    everything_hides_nothing(node, value)
-  }
-}
-
 spec fn Search.is_right(self, node: Node, tree: Tree) -> Bool {
   if self is :found(trail) { not trail.is_empty() and is_trail(node, tree, trail) } else { true }
 }
@@ -158,5 +145,45 @@ spec fn is_trail(node: Node, tree: Tree, trail: [Int]) -> Bool {
       and is_trail(node.after(:key(fields.names[at])), fields.values[at], trail[1..])
     :list(items) => 0 <= at < items.size and is_trail(node.others(), items[at], trail[1..])
     else => false
+  }
+}
+
+// If the place is hidden, a value that was stored there still is. Otherwise it's empty, or has an
+// object or an array that leads to something selected.
+pub spec fn is_spared(node: Node, stored: Tree?, updated: Tree?, place: Place) -> Bool {
+  match place {
+    :here => node.has_root()
+      or if stored is none {
+        updated is none or is_kept(node, updated)
+      } else {
+        shell(updated) == shell(stored)
+      }
+    :in_member(name, rest) => {
+      is_spared(node.after(:key(name)), member_of(stored, name), member_of(updated, name), rest)
+    }
+    :in_item(at, rest) => {
+      is_spared(node.others(), items_of(stored).get(at), items_of(updated).get(at), rest)
+    }
+  }
+}
+
+// If the value that's stored at the place is hidden and has something selected inside it, the body
+// has the same kind of value there, or nothing. If both have an array, and the stored one has both
+// hidden and selected values inside it, they're equally long.
+pub spec fn is_matched(node: Node, stored: Tree?, body: Tree?, place: Place) -> Bool {
+  match place {
+    :here => if stored is some(:list(items)) and body is some(:list(sent)) {
+      items.size == sent.size
+        or not has_hidden(node, :list(items))
+        or every item in items { not has_selected(node.others(), item) }
+    } else {
+      node.has_root() or not is_kept(node, stored) or body is none or shell(body) == shell(stored)
+    }
+    :in_member(name, rest) => {
+      is_matched(node.after(:key(name)), member_of(stored, name), member_of(body, name), rest)
+    }
+    :in_item(at, rest) => {
+      is_matched(node.others(), items_of(stored).get(at), items_of(body).get(at), rest)
+    }
   }
 }
