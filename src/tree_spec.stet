@@ -16,10 +16,6 @@ pub spec fn shell(tree: Tree?) -> Shell {
   }
 }
 
-pub spec fn is_alike(a: Tree, b: Tree) -> Bool {
-  (a, b) is (:object(_), :object(_)) | (:list(_), :list(_)) or a == b
-}
-
 pub spec fn is_leaf(tree: Tree) -> Bool {
   match tree {
     :object(fields) => fields.names.is_empty()
@@ -53,7 +49,8 @@ pub spec fn name_at(tree: Tree, at: Int) -> Text? {
   if tree is :object(fields) { fields.names.get(at) } else { none }
 }
 
-// The way to one value. Unlike a Route, it tells an object's names from an array's positions.
+// The way to one value. Unlike a Route, it tells an object's names from an array's positions, and
+// leads to just one item.
 pub type Place = here | in_member(Text, Place) | in_item(Int, Place)
 
 // What the document has at a place.
@@ -78,7 +75,7 @@ pub spec fn has_leaf(document: Tree?, route: Route) -> Bool {
 // Whether `route` leads to `value`, apart from what's inside it if it's an object or an array.
 pub spec fn has_value(document: Tree?, route: Route, value: Tree) -> Bool {
   tree = document else return false
-  :through(step, rest) = route else return is_alike(tree, value)
+  :through(step, rest) = route else return shell(tree) == shell(value)
   :key(key) = step else return false
   :list(items) = tree else return has_value(tree.member_named(key), rest, value)
   is_position(key) and any item in items { has_value(some(item), rest, value) }

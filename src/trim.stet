@@ -10,8 +10,7 @@ part trim_spec, trim_proofs
 import json { Tree }
 
 import ./tree_spec {
-  Place, Shell, has_leaf, has_value, is_alike, is_leaf, items_of, member_of, name_at, parts, shell,
-  shell_at,
+  Place, Shell, has_leaf, has_value, is_leaf, items_of, member_of, name_at, parts, shell, shell_at,
 }
 import ./trie { Node, Route, is_position }
 
@@ -80,7 +79,7 @@ fn trim_object(node: Node, object: Tree, names: [Text]) -> Tree? fails NamesPosi
       }
     }
 
-    invariant parts(kept).size == wanted_before(node, object, at)
+    invariant parts(kept).size == kept_before(node, object, at)
     invariant every i in 0..at { is_in_place(node, object, kept, i) }
 
     member = object.get(name) else panic("an object has each of its own names")
@@ -119,7 +118,7 @@ fn trim_array(node: Node, items: [Tree]) -> Tree? fails NamesPosition {
         or any value in kept { is_trimmed(node.others(), source, some(value)) }
     }
 
-    invariant kept.size == wanted_before(node, :list(items), at)
+    invariant kept.size == kept_before(node, :list(items), at)
     invariant every i in 0..at { is_in_place(node, :list(items), :list(kept), i) }
 
     // This is what `array_trims_to` needs once the loop ends.

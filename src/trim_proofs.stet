@@ -12,9 +12,11 @@ proof fn whole_is_exact(node: Node, tree: Tree) {
       whole_is_exact(node, part)
     }
 
-    prove every at in 0..=parts(tree).size { wanted_before(node, tree, at) == at }
+    prove every at in 0..=parts(tree).size { kept_before(node, tree, at) == at }
   } else {
-    prove every part in parts(tree) { not is_wanted(node, part) } by { whole_is_exact(node, part) }
+    prove every part in parts(tree) { not has_selected(node, part) } by {
+      whole_is_exact(node, part)
+    }
   }
 }
 

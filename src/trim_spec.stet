@@ -1,7 +1,20 @@
 // Says what trimming leaves of a document, and when it's refused.
+//
+// What it leaves is said in three ways, since none can do another's job:
+// - `is_trimmed` goes by paths, and says what harm is never done. It asks the mask about whole
+//   paths, and doesn't use the rule for what's kept, so it would catch a mistake in that rule. It
+//   can't see order or repeats.
+// - `is_exact` goes by each part's index, and follows that rule. It leaves just one answer, down to
+//   the order of members.
+// - `trims_to` follows the same rule, but goes by members' names and ignores their order. An
+//   update's proofs need that, since they find a member by its name in three documents at once.
+//
+// The last two judge an array's items by the wildcard. That's the same as judging each by its
+// position, since trimming is refused wherever the two would differ (`picks_item`).
 
 part of trim
 
+// Whether a value's own path is selected, or that of something inside it.
 pub spec fn has_selected(node: Node, tree: Tree) -> Bool {
   decreases tree.weight()
 
@@ -25,9 +38,10 @@ pub spec fn kept_items(node: Node, items: [Tree]) -> [Tree] {
 
 // Whether the document has an array at a place where `position` is treated differently from the
 // other keys.
-pub spec fn picks_item(node: Node, tree: Tree, position: Text) -> Bool {
+pub spec fn picks_item(node: Node, document: Tree?, position: Text) -> Bool {
   decreases node.size()
 
+  tree = document else return false
   if node is :whole(_) { return false }
   match tree {
     :object(fields) => any at, name in fields.names {
@@ -39,10 +53,7 @@ pub spec fn picks_item(node: Node, tree: Tree, position: Text) -> Bool {
   }
 }
 
-pub spec fn picks(node: Node, tree: Tree?, position: Text) -> Bool {
-  tree is some(value) and picks_item(node, value, position)
-}
-
+// Whether `trimmed` has no unselected leaf, every selected value of `tree`, and nothing made up.
 spec fn is_trimmed(node: Node, tree: Tree, trimmed: Tree?) -> Bool {
   every route: Route {
     (not has_leaf(trimmed, route) or node.holds(route)) and every value: Tree {
@@ -55,55 +66,46 @@ spec fn is_trimmed(node: Node, tree: Tree, trimmed: Tree?) -> Bool {
   }
 }
 
-// Whether `trimmed` is `tree` with everything taken out that isn't wanted, and no other change.
+// Whether `trimmed` is `tree` with everything taken out that isn't kept, and no other change.
 pub spec fn is_exact(node: Node, tree: Tree, trimmed: Tree?) -> Bool {
   decreases (tree.weight(), 1)
 
-  kept = trimmed else return not is_wanted(node, tree)
-  is_wanted(node, tree)
-    and is_alike(tree, kept)
-    and parts(kept).size == wanted_before(node, tree, parts(tree).size)
+  kept = trimmed else return not has_selected(node, tree)
+  has_selected(node, tree)
+    and shell(kept) == shell(tree)
+    and parts(kept).size == kept_before(node, tree, parts(tree).size)
     and every at in 0..parts(tree).size { is_in_place(node, tree, kept, at) }
 }
 
-// If the part at `at` is wanted, it comes straight after the wanted ones before it.
+// If the part at `at` is kept, it comes straight after the kept ones before it.
 spec fn is_in_place(node: Node, tree: Tree, kept: Tree, at: Int) -> Bool {
   decreases (tree.weight(), 0)
 
   part = parts(tree).get(at) else return false
-  place = wanted_before(node, tree, at)
-  not is_wanted(below(node, tree, at), part)
-    or name_at(kept, place) == name_at(tree, at)
-      and is_exact(below(node, tree, at), part, parts(kept).get(place))
+  new_at = kept_before(node, tree, at)
+  not has_selected(below(node, tree, at), part)
+    or name_at(kept, new_at) == name_at(tree, at)
+      and is_exact(below(node, tree, at), part, parts(kept).get(new_at))
 }
 
-// Whether a value's own path is selected, or that of something inside it.
-spec fn is_wanted(node: Node, tree: Tree) -> Bool {
-  decreases tree.weight()
-
-  node.has_root() or any at, part in parts(tree) { is_wanted(below(node, tree, at), part) }
-}
-
-spec fn wanted_before(node: Node, tree: Tree, end: Int) -> Int {
+// How many of the first `end` parts are kept.
+spec fn kept_before(node: Node, tree: Tree, end: Int) -> Int {
   claim result >= 0
   claim every at in 0..end {
-    if at < parts(tree).size and is_wanted(below(node, tree, at), parts(tree)[at]) {
-      wanted_before(node, tree, at) < result
+    if at < parts(tree).size and has_selected(below(node, tree, at), parts(tree)[at]) {
+      kept_before(node, tree, at) < result
     }
   }
 
   if end <= 0 { return 0 }
-  is_last_wanted =
-    parts(tree).get(end - 1) is some(part) and is_wanted(below(node, tree, end - 1), part)
-  wanted_before(node, tree, end - 1) + if is_last_wanted { 1 } else { 0 }
+  is_last_kept =
+    parts(tree).get(end - 1) is some(part) and has_selected(below(node, tree, end - 1), part)
+  kept_before(node, tree, end - 1) + if is_last_kept { 1 } else { 0 }
 }
 
-// What the set has under the part at `at`. An item's key is its position in the original array.
+// What the set has under the part at `at`.
 spec fn below(node: Node, tree: Tree, at: Int) -> Node {
-  if name_at(tree, at) is some(name) { return node.after(:key(name)) }
-  entry =
-    node.named().first_where(entry => entry.key == signed_decimal(at)) else return node.others()
-  entry.node
+  if name_at(tree, at) is some(name) { node.after(:key(name)) } else { node.others() }
 }
 
 // Whether `trimmed` is what trimming leaves of `tree`, apart from the order of members.

@@ -13,7 +13,7 @@ import ./tree_spec { Place, items_of, member_of, names_of, shell }
 import ./trie { Node, Route, route_of }
 import ./trim {
   NamesPosition, dropped_leaves_nothing, has_selected, is_kept, item_trims_to, items_trim_to,
-  kept_items, picks, picks_item, trim, trimmed_at, trimmed_places, trims_to, whole_trims_to,
+  kept_items, picks_item, trim, trimmed_at, trimmed_places, trims_to, whole_trims_to,
 }
 
 pub type ClashKind =
@@ -84,7 +84,7 @@ fn update_value(node: Node, stored: Tree, body: read Tree?, search: Search) -> T
   proved require search.is_right(node, stored)
   claim if succeeds { is_update(node, stored, body, result) }
   claim if fails NamesPosition(refusal) {
-    picks_item(node, stored, refusal.position) or picks(node, body, refusal.position)
+    picks_item(node, stored, refusal.position) or picks_item(node, body, refusal.position)
   }
 
   claim if fails Clash(clash) {
@@ -134,7 +134,7 @@ fn update_object(node: Node, stored: Tree, body: read Tree?, search: Search) -> 
 
   claim if succeeds { are_in_order(node, stored, body, result) }
   claim if fails NamesPosition(refusal) {
-    picks_item(node, stored, refusal.position) or picks(node, body, refusal.position)
+    picks_item(node, stored, refusal.position) or picks_item(node, body, refusal.position)
   }
 
   claim if fails Clash(clash) {
@@ -207,7 +207,7 @@ fn update_array(node: Node, stored: Tree, body: read Tree?, search: Search) -> T
   }
 
   claim if fails NamesPosition(refusal) {
-    picks_item(node, stored, refusal.position) or picks(node, body, refusal.position)
+    picks_item(node, stored, refusal.position) or picks_item(node, body, refusal.position)
   }
 
   claim if fails Clash(clash) {
@@ -261,7 +261,7 @@ fn partners_of(node: Node, stored: Tree, body: read Tree?) -> [Tree] fails Names
 // The items that trimming keeps of an array.
 fn trimmed_items(node: Node, array: read Tree?) -> List<Tree> fails NamesPosition {
   claim if succeeds { items_trim_to(node, items_of(array), result) }
-  claim if fails refusal { picks(node, array, refusal.position) }
+  claim if fails refusal { picks_item(node, array, refusal.position) }
 
   if array is some(value) and take trim(node, value) is some(:list(items)) { items } else { [] }
 }

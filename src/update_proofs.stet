@@ -222,9 +222,9 @@ pub proof fn update_picks_no_more(
   position: Text,
 ) {
   require is_update(node, stored, body, updated) or trims_to(node, body, updated)
-  require not picks(node, stored, position), not picks(node, body, position)
+  require not picks_item(node, stored, position), not picks_item(node, body, position)
   decreases if updated is some(value) { value.weight() } else { 0 }
-  claim not picks(node, updated, position)
+  claim not picks_item(node, updated, position)
 
   if node is :split(_) and updated is some(:object(fields)) {
     prove every at, name in fields.names {
