@@ -2,6 +2,8 @@ import fieldmask { ParseError }
 import system { FakeLog, FakeStdout }
 import tasks { Limits }
 
+import ../tests/texts { in_order, multiplying_request, thousand_exceptions }
+
 test "the demo hides the password, reuses an answer, refuses a bad request and takes writes" {
   var stdout = FakeStdout.new()
   code = with Console = edit stdout, Log = FakeLog.new() { main() }
@@ -74,36 +76,23 @@ test "a policy that overlooks the friends' phones takes no write" {
   expect stdout.out.is_empty()
 }
 
-// In order, so that this many are within the limits on reading.
-fn numbered(count: Size, before: Str, after: Str) -> Text {
-  List.filled_by(count, n => "{before}{n.zero_pad(5)}{after}").join(",")
-}
-
 test "two requests that would take minutes to compare are answered at once" {
   var stdout = FakeStdout.new(), cache = Cache { mask: Mask.nothing(), answer: "\{}" }
   allowed = Mask.parse("$, -profile.password")
   with Console = edit stdout {
-    expect cache.respond(numbered(24_000, "a", ".*.x"), allowed) == "\{}"
+    expect cache.respond(in_order(24_000, "a", ".*.x"), allowed) == "\{}"
 
     // The policy's `profile` gets a copy of what's under the wildcard, which doubles the cost.
-    expect cache.respond(numbered(24_000, "*.c", ".x"), allowed) fails ParseError.too_complex(_)
-    expect cache.respond(numbered(16_000, "*.c", ".x"), allowed) == "\{}"
+    expect cache.respond(in_order(24_000, "*.c", ".x"), allowed) fails ParseError.too_complex(_)
+    expect cache.respond(in_order(16_000, "*.c", ".x"), allowed) == "\{}"
     expect cache.respond("profile", allowed) == `{"profile":{"name":"Ann","photos":["beach.png"]}}`
   }
 
   expect stdout.out.utf8_lossy().lines()[1] == "  the cache: too costly to compare"
 }
 
-// Each of the policy's thousand keys would get its own copy of the request's 90,000 patterns.
-fn costly_pair() -> (Mask, Text) {
-  exceptions = List.filled_by(1000, n => "-t{n}.*.secret").join(",")
-  letters = "abcdefghijklmnopqrstuvwxyz".char_list()
-  keys = List.filled_by(300, n => "{letters[n / 26]}{letters[n % 26]}").join(",")
-  (Mask.parse("$,{exceptions}"), "*.({keys}).({keys},secret)")
-}
-
 test "a request that would fill memory with the policy is refused, for a read and for a write" {
-  (policy, request) = costly_pair()
+  (policy, request) = (thousand_exceptions(), multiplying_request())
   is_write = each(false, true)
   printed = tasks.isolated(limits: Limits { memory: 200_000_000 }, () => {
     var stdout = FakeStdout.new()

@@ -5,6 +5,8 @@ import json
 import random
 import tasks { Limits }
 
+import ../tests/texts { in_order, is_too_complex, joined, multiplying_request, thousand_exceptions }
+
 data Wrong { job: Text }
 
 fn check<E: Copy>(
@@ -25,13 +27,6 @@ fn check<E: Copy>(
   Console.print("  {Clock.monotonic() - start}")
 }
 
-fn joined(count: Size, item: fn(Int) -> Text) -> Text { List.filled_by(count, item).join(",") }
-
-// Patterns that differ in a number, in the order in which they'd be printed.
-fn in_order(count: Size, before: Str, after: Str = "") -> Text {
-  joined(count, n => "{before}{n.zero_pad(5)}{after}")
-}
-
 // Each row has every column but one, so this has about `width` squared nodes, and prints them all.
 fn grid(prefix: Str, width: Size) -> Text {
   joined(width, n => "{prefix}*.c{n}") + "," + joined(width, n => "-{prefix}r{n}.c{n}")
@@ -41,11 +36,6 @@ fn grid(prefix: Str, width: Size) -> Text {
 fn widest_grid(prefix: Str) -> Text {
   widths = List.filled_by(400, at => at + 1)
   grid(prefix, widths.partition_point(width => not is_too_complex(grid(prefix, width))))
-}
-
-fn is_too_complex(text: Str) -> Bool {
-  _ = Mask.parse(text) catch e { return e is :too_complex(_) }
-  false
 }
 
 fn check_groups() {
@@ -98,13 +88,9 @@ fn check_groups() {
 }
 
 fn check_requests() {
-  policy = Mask.parse("$," + joined(1000, n => "-t{n}.*.secret"))
-  letters = "abcdefghijklmnopqrstuvwxyz".char_list()
-  keys = joined(300, n => "{letters[n / 26]}{letters[n % 26]}")
+  (policy, request) = (thousand_exceptions(), multiplying_request())
   check("taking a request that multiplies with the policy", time: 1s, () => {
-    _ = Mask.parse_request("*.({keys}).({keys},secret)", policy) catch e {
-      return e is :too_complex(_)
-    }
+    _ = Mask.parse_request(request, policy) catch e { return e is :too_complex(_) }
 
     false
   })

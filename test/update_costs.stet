@@ -3,6 +3,8 @@ import fieldmask { Mask }
 import json
 import tasks { Limits }
 
+import ../tests/texts { joined }
+
 data Wrong { job: Text }
 data Slow { job: Text }
 
@@ -39,7 +41,6 @@ fn check(job: Str, mask: Mask, stored: Str, body: Str, expected: Str) {
   if updating > trimming * 5 + 300ms { fail Slow { job } }
 }
 
-fn joined(count: Size, item: fn(Int) -> Text) -> Text { List.filled_by(count, item).join(",") }
 fn object(count: Size, member: fn(Int) -> Text) -> Text { "\{{joined(count, member)}}" }
 fn nested(depth: Size, items: Str) -> Text { "[".repeat(depth) + items + "]".repeat(depth) }
 

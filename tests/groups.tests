@@ -1,6 +1,6 @@
 import fieldmask { Mask, parse_pattern }
 
-fn reprinted(text: Str) -> Text { Mask.parse(text).text() }
+import ./texts { refusal, reprinted }
 
 test reprinted {
   "id, profile.(name, email)" => "id, profile.email, profile.name"
@@ -33,11 +33,6 @@ test "a - makes each written-out pattern an exception, in the pattern's place" {
 test "a choice may stand alone, or repeat or overlap another" {
   expect Mask.parse(each("a.(b)", "a.( b , b )", "((a.b))", "a.(b, b.c)")) == Mask.parse("a.b")
   expect Mask.parse("a.(*, b)") == Mask.parse("a.*")
-}
-
-fn refusal(text: Str) -> Text {
-  _ = Mask.parse(text) catch e { return "{e}" }
-  "accepted"
 }
 
 test refusal {

@@ -5,7 +5,7 @@ import scan { Scanner }
 
 import ../src/syntax
 
-import ./ungrouped { all_texts }
+import ./texts { all_texts }
 
 data Mistake { offset: Size }
 

@@ -2,6 +2,25 @@
 import fieldmask { Mask }
 import random { Rng }
 
+import ./texts { joined }
+
+test "a thousand ordinary patterns are within the limits" {
+  mask = Mask.parse(joined(1000, at => "users.user{at}.profile.name"))
+  expect mask.selects(["users", "user999", "profile", "name"])
+}
+
+test "so are a thousand that have ten steps each" {
+  text = joined(1000, at => "data.orders.*.lines.*.product{at}.variants.*.price.amount")
+  expect Mask.parse(text) succeeds
+}
+
+test "so are a thousand exceptions whose ids are in no order" {
+  ids = List.filled_by(1000, at => "{(at * 7919 % 65_536).hex(8)}-9dad-41d1-80b4-00c04fd430c8")
+  mask = Mask.parse("$, " + ids.map(id => "-users.{id}.profile.address.city").join(", "))
+  expect mask.selects(["users", ids[999], "profile", "address", "country"])
+  expect not mask.selects(["users", ids[999], "profile", "address", "city"])
+}
+
 // What the patterns have at one depth. A wildcard is never beside a key, so nothing multiplies.
 type Level = star | field | one_of_two | one_of_ten | short_id | uuid
 type Shape = List<Level> where 1 <= it.size <= 10

@@ -2,8 +2,7 @@
 import fieldmask { Mask, default_max_work }
 
 import ./model { Formula, Level }
-
-fn joined(count: Size, item: fn(Int) -> Text) -> Text { List.filled_by(count, item).join(",") }
+import ./texts { is_too_complex, joined }
 
 test "a short text that prints as a long one reads back" {
   mask = Mask.parse(joined(100, n => "*.c{n}") + "," + joined(100, n => "-r{n}.c{n}"))
@@ -19,11 +18,6 @@ fn least_work(is_enough: fn(Size) -> Bool) -> Size {
   }
 
   low
-}
-
-fn is_accepted(text: Str, max_work: Size) -> Bool {
-  _ = Mask.parse(text, max_work: max_work) catch :too_complex(_) { return false }
-  true
 }
 
 // One key is long, and a pattern can be deep, since both cost more.
@@ -43,7 +37,7 @@ test "a mask reads back with the least work that its text needed" (
   written: List<(Bool, LongPattern)>,
 ) {
   text = joined(min(written.size, 12), at => spelled(at > 0 and written[at].0, written[at].1))
-  max_work = least_work(work => is_accepted(text, work))
+  max_work = least_work(work => not is_too_complex(text, work))
   mask = Mask.parse(text, max_work: max_work)
   expect Mask.parse("{mask}", max_work: max_work) == mask
 }

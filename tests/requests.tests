@@ -1,10 +1,7 @@
 import fieldmask { Mask, NamesPosition }
 
 import ./model { Formula }
-
-fn thousand_exceptions() -> Mask {
-  Mask.parse("$," + List.filled_by(1000, n => "-t{n}.*.secret").join(","))
-}
+import ./texts { joined, thousand_exceptions }
 
 test "a large policy still takes ordinary requests" {
   policy = thousand_exceptions()
@@ -13,7 +10,7 @@ test "a large policy still takes ordinary requests" {
 }
 
 test "a request that's cheap to read is refused if it multiplies with the policy" {
-  request = List.filled_by(100, n => "*.k{n}.secret").join(",")
+  request = joined(100, n => "*.k{n}.secret")
   expect Mask.parse(request) succeeds
   expect Mask.parse_request(request, thousand_exceptions()) fails :too_complex(100_000)
   expect Mask.parse_request(request, thousand_exceptions(), max_work: 400_000) succeeds

@@ -1,6 +1,7 @@
 import fieldmask { Mask, Step, default_max_work, parse_pattern, path_text }
 
 import ./model { Formula }
+import ./texts { refusal, reprinted }
 
 test "patterns, exceptions and exceptions to those are read in order" {
   mask = Mask.parse(` profile, -profile.photos,profile.photos.*.id , "a.b".x-y `)
@@ -108,35 +109,11 @@ test "a text that keeps starting again is read for as long as its merges can be 
   expect Mask.parse(patterns.join(", ")) fails :too_complex(100_000)
 }
 
-test "a thousand ordinary patterns are within the limits" {
-  mask = Mask.parse(List.filled_by(1000, at => "users.user{at}.profile.name").join(","))
-  expect mask.selects(["users", "user999", "profile", "name"])
-}
-
-test "so are a thousand that have ten steps each" {
-  pattern = List.filled_by(1000, at => "data.orders.*.lines.*.product{at}.variants.*.price.amount")
-  expect Mask.parse(pattern.join(",")) succeeds
-}
-
-test "so are a thousand exceptions whose ids are in no order" {
-  ids = List.filled_by(1000, at => "{(at * 7919 % 65_536).hex(8)}-9dad-41d1-80b4-00c04fd430c8")
-  mask = Mask.parse("$, " + ids.map(id => "-users.{id}.profile.address.city").join(", "))
-  expect mask.selects(["users", ids[999], "profile", "address", "country"])
-  expect not mask.selects(["users", ids[999], "profile", "address", "city"])
-}
-
 test "an error says what's wrong, and names its limit" {
-  expect message("a b") == "expected a comma at byte 2"
-  expect message("a.b.c") == "a pattern has more than 2 steps (max_depth)"
-  expect message("a,b") == "the mask takes more than 1 units of work (max_work)"
+  expect refusal("a b") == "expected a comma at byte 2"
+  expect refusal("a.b.c", max_depth: 2) == "a pattern has more than 2 steps (max_depth)"
+  expect refusal("a,b", max_work: 1) == "the mask takes more than 1 units of work (max_work)"
 }
-
-fn message(text: Str) -> Text {
-  _ = Mask.parse(text, max_depth: 2, max_work: 1) catch e { return "{e}" }
-  "accepted"
-}
-
-fn reprinted(text: Str) -> Text { Mask.parse(text).text() }
 
 test reprinted {
   ""                                    => ""

@@ -8,6 +8,8 @@ import ../src/syntax { ParseError }
 import ../src/trie { Step }
 import ../src/work { Budget }
 
+import ./texts { all_texts }
+
 const bare_key_bytes = ascii_set_where(c => c is 'a'..='z' | 'A'..='Z' | '0'..='9' | '_' | '-')
 
 fn old_rules(text: Str, max_depth: Size, max_work: Size) -> List<Rule> fails ParseError {
@@ -65,13 +67,6 @@ fn old_step(edit input: Scanner) -> Step fails ParseError {
   }
 
   :key(key)
-}
-
-// Every text of up to `count` of these pieces.
-pub fn all_texts(pieces: [Str], count: Int) -> List<Text> {
-  if count == 0 { return [""] }
-  shorter = all_texts(pieces, count - 1)
-  [""] + pieces.flat_map(piece => shorter.map(rest => piece + rest))
 }
 
 test "a text without groups is read as it always was, or refused in the same words" {
