@@ -1,6 +1,8 @@
 import fieldmask { Mask, Step }
 import json { Tree }
 
+import ./documents { Document, Key }
+
 fn overlooked(mask: Str, document: Str) -> Text? {
   fieldmask.path_text(try Mask.parse(mask).find_overlooked(json.parse(document).tree()))
 }
@@ -56,33 +58,9 @@ test "a * too many isn't reported, and nor is one that's missing beside another"
   expect overlooked(mask, document) == none
 }
 
-// A small world, whose masks name positions as well as keys, and whose members can be named like
-// positions.
-table Key | text: Str {
-  a       | "a"
-  b       | "b"
-  zero    | "0"
-  one     | "1"
-}
-
+// A small world, whose masks name positions as well as keys.
 type Pattern = List<Key?> where 1 <= it.size <= 3  // A none is a wildcard.
 type Rules = List<(Bool, Pattern)> where it.size <= 4
-
-type Document = leaf | list(Items) | object(Members)
-type Items = List<Document> where it.size <= 3
-type Members = List<(Key, Document)> where it.size <= 3
-
-fn Document.tree(self) -> Tree {
-  match self {
-    :leaf => :null
-    :list(items) => :list(items.map(item => item.tree()))
-    :object(members) => {
-      var object = json.from_members([])
-      for (key, member) in members { _ = object.put(key.text, member.tree()) }
-      object
-    }
-  }
-}
 
 fn mask_of(rules: Rules) -> Mask {
   var mask = Mask.nothing()
@@ -136,17 +114,9 @@ fn all_overlooked(
 
 test "the check agrees with a plain version" (rules: Rules, document: Document) {
   mask = mask_of(rules)
-
-  // Drawn documents are often shallow, so each is also tried inside arrays and an object.
-  inner = Document.list([:leaf, document])
-  tree = each(
-    document,
-    inner,
-    :list([inner, inner]),
-    :object([(:a, inner)]),
-    :list([:object([(:b, inner)])]),
-  ).tree()
-  first = all_overlooked(mask, tree, [], []).first()
-  expect mask.find_overlooked(tree) == first
-  expect mask.complement().find_overlooked(tree) == first
+  for tree in document.trees() {
+    first = all_overlooked(mask, tree, [], []).first()
+    expect mask.find_overlooked(tree) == first
+    expect mask.complement().find_overlooked(tree) == first
+  }
 }

@@ -1,6 +1,7 @@
 import fieldmask { Mask, NamesPosition }
-import json { Sample, Tree }
+import json { Sample }
 
+import ./documents { Document, plain_trim }
 import ./model { Formula }
 
 fn trimmed(mask: Str, document: Str) -> Text? { Mask.parse(mask).trim_json(document) }
@@ -107,46 +108,11 @@ test "the lenient options don't let an unselected leaf through" {
   }) fails json.Error { .. }
 }
 
-// A document with the keys that the model's formulas name, and one more.
-type Document = leaf(u8) | list(Documents) | object(Documents)
-type Documents = List<Document> where it.size <= 3
-
-fn Document.tree(self) -> Tree {
-  match self {
-    :leaf(number) => json.from_int(number)
-    :list(items) => :list(items.map(item => item.tree()))
-    :object(members) => {
-      var object = json.from_members([])
-      for at, member in members { _ = object.put(["b", "a", "c"][at], member.tree()) }
-      object
-    }
-  }
-}
-
-// Asks the formula about the full path of every value.
-fn plain_trim(formula: Formula, tree: Tree, path: List<Text>) -> Text? {
-  var parts = List<Text>(), text = tree.json()
-  if tree is :list(items) {
-    for at, item in items {
-      if plain_trim(formula, item, path + ["{at}"]) is some(part) { parts.push(part) }
-    }
-
-    text = "[" + parts.join(",") + "]"
-  } else if tree is :object(fields) {
-    for at, name in fields.names {
-      part = plain_trim(formula, fields.values[at], path + [name]) else continue
-      parts.push("\"{name}\":{part}")
-    }
-
-    text = "\{" + parts.join(",") + "}"
-  }
-
-  if formula.selects(path) or not parts.is_empty() { text } else { none }
-}
-
 test "trimming agrees with a plain version" (formula: Formula, document: Document) {
-  tree = document.tree()
-  expect formula.mask().trim_json(tree.json()) == plain_trim(formula, tree, [])
+  for tree in document.trees() {
+    plain = plain_trim(formula, tree, [])
+    expect formula.mask().trim_json(tree.json()) == plain.map(kept => kept.json())
+  }
 }
 
 test "a covered request can be answered from the earlier answer" (
@@ -155,6 +121,8 @@ test "a covered request can be answered from the earlier answer" (
   document: Document,
 ) {
   (later, earlier) = (request.mask(), request.mask().union(more.mask()))
-  from_cache = if earlier.trim(document.tree()) is some(answer) { later.trim(answer) } else { none }
-  expect from_cache == later.trim(document.tree())
+  for tree in document.trees() {
+    from_cache = if earlier.trim(tree) is some(answer) { later.trim(answer) } else { none }
+    expect from_cache == later.trim(tree)
+  }
 }

@@ -2,6 +2,7 @@
 import fieldmask { Clash, Mask }
 import json { Tree }
 
+import ./documents { parts, plain_trim, with_parts }
 import ./model { Formula, Pattern }
 
 // The model's formulas name only `a` and `b`.
@@ -68,16 +69,6 @@ fn formulas(drawn: Formula, pattern: Pattern) -> List<Formula> {
   all
 }
 
-// An object's members, or an array's items with their positions as keys.
-fn parts(tree: Tree?) -> List<(Text, Tree)> {
-  match tree {
-    some(:object(fields)) =>
-      List.filled_by(fields.names.size, i => (fields.names[i], fields.values[i]))
-    some(:list(items)) => List.filled_by(items.size, i => ("{i}", items[i]))
-    else => []
-  }
-}
-
 fn part(tree: Tree?, key: Text) -> Tree? { (try parts(tree).first_where(part => part.0 == key)).1 }
 
 fn kind(tree: Tree?) -> Str {
@@ -89,27 +80,11 @@ fn kind(tree: Tree?) -> Str {
   }
 }
 
-// A value of the same kind as `tree`, with other parts.
-fn with_parts(tree: Tree, parts: [(Text, Tree)]) -> Tree {
-  match tree {
-    :object(_) => json.from_members(parts.map(part => (part.0[..], part.1)))
-    :list(_) => :list(parts.map(part => part.1))
-    else => tree
-  }
-}
-
 // The full path of each value inside `tree`.
 fn paths_inside(tree: Tree, path: List<Text>) -> List<List<Text>> {
   var paths = List<List<Text>>()
   for (key, inner) in parts(tree) { paths += [path + [key]] + paths_inside(inner, path + [key]) }
   paths
-}
-
-fn plain_trim(formula: Formula, tree: Tree?, path: List<Text>) -> Tree? {
-  kept = parts(tree)
-    .filter_map(((key, inner)) => { (key, try plain_trim(formula, inner, path + [key])) })
-
-  if formula.selects(path) or not kept.is_empty() { with_parts(try tree, kept) } else { none }
 }
 
 // Follows the ticket's words, and asks the formula about the full path of every value.
