@@ -87,7 +87,7 @@ fn paths_inside(tree: Tree, path: List<Text>) -> List<List<Text>> {
   paths
 }
 
-// Follows the ticket's words, and asks the formula about the full path of every value.
+// Follows README.md's rules for updating, and asks the formula about the full path of every value.
 fn plain_update(formula: Formula, stored: Tree?, body: Tree?, path: List<Text>) -> Tree? {
   kept = plain_trim(formula, body, path)
   value = stored else return kept
