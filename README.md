@@ -200,13 +200,13 @@ Reading, printing and combining masks, `can_combine`, `coverage`, trimming, upda
 - That the default limits let in the thousand patterns that Limits describes.
 - That a printed mask reads back, even with the least `max_work` that let it in.
 - That `max_work`, `max_depth` and `can_combine` bound a finished mask's size and depth, which is what keeps it from filling memory or the stack.
-- The time and memory that hostile masks take to read, take as requests, print, trim and check with (test/costs.stet and test/large.stet).
+- The time and memory that hostile masks take to read, take as requests, print, trim and check with (test/).
 - That `union_all` joins 16,000 one-key masks in under a second.
 - That an update gives the first clash, and that `update_json` passes on `update`'s refusals.
 - That the members of a value that an update takes from the body alone are in the body's order.
 - That updating a document from itself changes nothing, and that updating it from its trimmed form changes nothing or is refused because lengths differ.
 - That through a mask which selects the items themselves, an array can be read and written back, and is refused with an item added.
-- That updating large documents takes a few times as long as trimming both, and no more (test/update_costs.stet).
+- That updating large documents takes a few times as long as trimming both, and no more (test/updating.stet).
 - That a covered request can be answered from the earlier answer.
 - That what a comment says never changes `trim_json`'s answer, and never hides half of a surrogate pair in a string.
 - `trim_json` with the other two options above, on a few examples. With `allow_duplicates`, a repeated name keeps only its last value. With `keep_deeper_raw`, a document that's too deep is still refused.

@@ -1,11 +1,10 @@
 // Updates large documents, and fails if that's much slower than trimming both of them.
 import fieldmask { Mask }
 import json
-import tasks { Limits }
 
 import ../tests/texts { joined }
+import ./checks { check }
 
-data Wrong { job: Text }
 data Slow { job: Text }
 
 const options = json.Options { max_depth: 10_000 }
@@ -22,20 +21,15 @@ fn time_of<E>(job: fn() fails E) -> Duration {
   best
 }
 
-fn check(job: Str, mask: Mask, stored: Str, body: Str, expected: Str) {
-  // This runs as a server's request would.
-  updated = tasks.isolated(
-    limits: Limits { cpu: :total(2s) },
-    () => mask.update_json(stored, body, options),
-  )
-  if updated != expected { fail Wrong { job } }
+fn check_update(job: Str, mask: Mask, stored: Str, body: Str, expected: Str) {
+  check(job, megabytes: 512, time: 2s, () => mask.update_json(stored, body, options) == expected)
 
   // These leave out the time to read and write text, which would hide a slow update.
   stored_tree = json.parse_with(stored, options).tree()
   body_tree = json.parse_with(body, options).tree()
   trimming = time_of(() => { _ = (mask.trim(stored_tree), mask.trim(body_tree)) })
   updating = time_of(() => { _ = mask.update(stored_tree, body_tree) })
-  Console.print("{job}: {updating}, and {trimming} to trim both")
+  Console.print("  as trees: {updating}, and {trimming} to trim both")
 
   // The extra time is for `$`, since trimming then only copies, while an update looks up each name.
   if updating > trimming * 5 + 300ms { fail Slow { job } }
@@ -44,10 +38,10 @@ fn check(job: Str, mask: Mask, stored: Str, body: Str, expected: Str) {
 fn object(count: Size, member: fn(Int) -> Text) -> Text { "\{{joined(count, member)}}" }
 fn nested(depth: Size, items: Str) -> Text { "[".repeat(depth) + items + "]".repeat(depth) }
 
-fn main() {
+fn check_objects() {
   wide = object(200_000, n => "\"k{n}\":0")
   reversed = object(200_000, n => "\"k{199_999 - n}\":1")
-  check(
+  check_update(
     "200,000 members in reverse order",
     Mask.parse("$, -k5"),
     wide,
@@ -56,9 +50,15 @@ fn main() {
   )
 
   renamed = object(200_000, n => "\"j{n}\":1")
-  check("200,000 members removed, and as many added", Mask.everything(), wide, renamed, renamed)
+  check_update(
+    "200,000 members removed, and as many added",
+    Mask.everything(),
+    wide,
+    renamed,
+    renamed,
+  )
 
-  check(
+  check_update(
     "200,000 members, and a mask of 20,000 of them",
     Mask.parse(joined(20_000, n => "k{n}"), max_work: 100_000_000),
     wide,
@@ -66,13 +66,19 @@ fn main() {
     object(200_000, n => "\"k{n}\":{if n < 20_000 { 1 } else { 0 }}"),
   )
 
+  deepest = `{"a":`.repeat(10_000) + "1" + "}".repeat(10_000)
+  changed = deepest.replace("1", "2")
+  check_update("the deepest objects that can be read", Mask.everything(), deepest, changed, changed)
+}
+
+fn check_arrays() {
   // Only the very last item has something hidden.
   stored = `{"j":1,"k":2},`.repeat(200_000) + `{"k01999":3}`
   body = `{"k":4,"j":5},`.repeat(200_000) + `{}`
   expected = `{"j":5,"k":4},`.repeat(200_000) + `{"k01999":3}`
   for depth in [1, 99] {
     hidden = Mask.parse(joined(2000, n => "k{n.zero_pad(5)}"))
-    check(
+    check_update(
       "200,000 items, in arrays {depth} deep",
       hidden.under(List.filled(depth, fieldmask.Step.wildcard)).complement(),
       nested(depth, stored),
@@ -81,15 +87,16 @@ fn main() {
     )
   }
 
-  check(
+  check_update(
     "200,000 arrays, and a mask of 20,000 keys",
     Mask.parse("$," + joined(20_000, n => "-*.*.k{n.zero_pad(5)}")),
     nested(1, joined(200_000, _ => `[{"j":1,"k00007":2}]`)),
     nested(1, joined(200_000, _ => `[{"j":3}]`)),
     nested(1, joined(200_000, _ => `[{"j":3,"k00007":2}]`)),
   )
+}
 
-  deepest = `{"a":`.repeat(10_000) + "1" + "}".repeat(10_000)
-  changed = deepest.replace("1", "2")
-  check("the deepest objects that can be read", Mask.everything(), deepest, changed, changed)
+fn main() {
+  check_objects()
+  check_arrays()
 }
