@@ -33,38 +33,50 @@
     what's hidden there.
 
 ## Other rules
-- A wildcard matches exactly one key.
-- An array is a level of its own. Trimming neither applies a key to its items nor refuses the key,
-  since intersecting a policy with a request can erase the mistaken exception.
+### Masks
+- `*` doesn't select the document itself, so it doesn't cover `$`. The same goes for `a.*` and `a`.
+- Joining an empty list of masks gives the mask that selects nothing.
+- Where any key would do, a missed path has the lowest number that neither mask names there.
 - A text that starts with an exception, such as `-password`, is refused, since it would select
   nothing. Write `$, -password`.
-- A text that has too many patterns is refused as too complex, even if it's malformed further on.
+- A group's choice can't be empty, or start with `-` or `$`.
+- Whitespace is allowed around a pattern or a choice, and nowhere else inside a pattern. Where it's
+  allowed, a mistake's offset is after it, so `a.(b .c)` is malformed at the second dot.
+- Half of a surrogate pair is refused in a mask's key, and even in a part of a document that would
+  be dropped.
+- Equal masks print the same, with a wildcard first and then keys in byte order. The printed text
+  isn't always the shortest, and can be much longer than the text that the mask came from.
+
+### What a text costs
+- A printed mask reads back under the limits that it was read with. So does the result of combining
+  two masks, if `can_combine` allowed it with that `max_work` and neither is deeper than `max_depth`.
+  For any other mask, `a.can_combine(Mask.nothing(), max_work)` says whether a `max_work` is enough.
+- Patterns in the printed order cost only what the mask itself does, so a long text can be accepted
+  in that order and refused in another.
 - Patterns without wildcards are never refused for their order if their steps, times the binary
   digits in their count, are within `max_work`. There `$` counts as a step, and so does each whole
   64 bytes of a key. The mask that they make still has to fit.
+- A text that has too many patterns is refused as too complex, even if it's malformed further on.
+  However long it is, reading it only holds what `max_work` allows, and a copy or two of the pattern
+  that goes over the limit.
 - A pattern with groups is within the limits just when its written-out patterns are, repeats
   included. They're written out in the order of their choices, with the last group changing fastest.
   Parentheses cost nothing, and can nest to any depth.
 - A pattern with groups is read before it's written out. So if it has more than one fault, such as
   being too complex and also malformed or too deep, any of them may be given.
-- Whitespace is allowed around a pattern or a choice, and nowhere else inside a pattern. Where it's
-  allowed, a mistake's offset is after it, so `a.(b .c)` is malformed at the second dot.
-- `*` doesn't select the document itself, so it doesn't cover `$`. The same goes for `a.*` and `a`.
-- Where any key would do, a missed path has the lowest number that neither mask names there.
-- Equal masks print the same, with a wildcard first and then keys in byte order. The printed text
-  isn't always the shortest. Patterns in that order cost only what the mask itself does, so a long
-  text can be accepted in that order and refused in another.
-- Trimming an array by position is refused. Any key that's all digits counts as a position, even if
-  the array is empty or shorter.
-- A member whose name is all digits can be overlooked like any other, so checking `friends.0`
-  against `{"friends":[{"0":1}]}` gives `friends.0.0`.
-- Half of a surrogate pair is refused in a mask, and in any string or name of a document, even in a
-  part that would be dropped.
-- If trimming would refuse both documents of an update for a position, the stored one's is given.
+
+### Documents
+- Any key that's all digits counts as a position, even if the array is empty or shorter. If trimming
+  would refuse both documents of an update for a position, the stored one's is given.
+- The first overlooked member, or the first clash, is the first in the document's order, with a
+  value before what's inside it. Its path has each item's real position, counted from 0.
+- A selection can overlook a member, just as an exception can. A member whose name is all digits is
+  no different, so checking `friends.0` against `{"friends":[{"0":1}]}` gives `friends.0.0`.
 - In an update, the kinds of value that matter are objects, arrays and the rest. An array never
   stands in for an object whose names are positions, nor the other way round.
-- An array with nothing unselected inside it is replaced, so its items' members are in the body's
-  order.
+- When an update replaces an array, its items' members are in the body's order.
+- With `allow_duplicates`, a repeated name keeps only its last value. With `keep_deeper_raw`, a
+  document that's too deep is still refused.
 - An error in an update's stored text never has `from_request` set, whatever the options say, since
   it isn't the client's fault. The text is still read by those options.
 - A result that's too large is refused with the limit, and not its size, since that would tell the
