@@ -12,6 +12,8 @@ pub fn in_order(count: Size, before: Str, after: Str = "") -> Text {
 
 // Every text of up to `count` of these pieces.
 pub fn all_texts(pieces: [Str], count: Int) -> List<Text> {
+  claim terminates
+
   if count <= 0 { return [""] }
 
   // allow(deep-input): Tests only ask for a few pieces.
